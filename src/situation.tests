@@ -1,0 +1,29 @@
+test clock {
+  480 => "8:00"
+  485 => "8:05"
+  540 => "9:00"
+}
+
+test "the morning begins at eight in the post office, with a letter and three biscuits" {
+  expect dawn().minute == 480 and dawn().place == :office and dawn().biscuits == 3
+  expect Fact.all.filter(fact => dawn().is_so(fact)) == [Fact.has_letter]
+}
+
+test "a change touches only what it names" {
+  change = Change { minutes: 3, sets: [:has_ball], clears: [:has_letter], costs_biscuit: true }
+  next = dawn().after(change) else panic("it's long before nine")
+  expect next.minute == 483 and next.place == :office and next.biscuits == 2
+  expect Fact.all.filter(fact => next.is_so(fact)) == [Fact.has_ball]
+}
+
+test "a step may end at nine, but no later" {
+  late = Situation { ..dawn(), minute: 538 }
+  expect late.after(Change { minutes: 2, to: :church })?.place == :church
+  expect late.after(Change { minutes: 3, to: :church }) is none
+}
+
+test "both ends of a span of time are in it" {
+  span: List<Condition> = [:from(500), :by(502)]
+  minute = each(498..505)
+  expect Situation { ..dawn(), minute }.meets_all(span) == [500, 501, 502].has(minute)
+}
