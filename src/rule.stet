@@ -1,0 +1,58 @@
+// What the postman can do, and the form of a rule that says what comes of it. The village is a list
+// of these rules, and his memory holds the ones that he has run into.
+import ./names { Dog, Gate, Place, Thing }
+import ./situation { Change, Condition, Situation }
+
+pub type Action =
+  | go(Place)
+  | open(Gate)
+  | shut(Gate)
+  | pick_up(Thing)
+  | deliver(Thing)
+  | throw_ball
+  | feed(Dog)
+  | pat(Dog)
+  | wait
+  | whistle
+
+// What a player would type to do it.
+pub fn Action.command(self) -> Text {
+  match self {
+    :go(place) => "go to {place.title}"
+    :open(gate) => "open {gate.title}"
+    :shut(gate) => "shut {gate.title}"
+    :pick_up(thing) => "take {thing.title}"
+    :deliver(thing) => "deliver {thing.title}"
+    :throw_ball => "throw the ball"
+    :feed(dog) => "give {dog.title} a biscuit"
+    :pat(dog) => "pat {dog.title}"
+    :wait => "wait"
+    :whistle => "whistle"
+  }
+}
+
+pub type Outcome = goes_on(Change) | cornered(Dog) | won
+
+pub data Rule {
+  // Of the rules that fit, the one with the lowest rank decides. No two have the same rank.
+  rank: Int = 0,
+  place: Place,
+  action: Action,
+
+  // Living through a rule teaches him these, so its story has to give them away.
+  when: List<Condition> = [],
+  outcome: Outcome,
+
+  // What the player reads. A plain walk has none.
+  story: Text = "",
+
+  // How he'd put it afterwards, following "I". A plain walk has none.
+  recap: Text = "",
+}
+
+pub fn Rule.fits(self, now: Situation, action: Action) -> Bool {
+  @place == now.place
+    and @action == action
+    and now.meets_all(@when)
+    and (@outcome is not :goes_on(change) or now.can_afford(change))
+}
