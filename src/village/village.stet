@@ -2,9 +2,11 @@
 import /src/names { Place }
 import /src/rule { Action, Rule }
 import /src/situation { Change, Situation }
+import ./country
 import ./town
 
-pub const rules: List<Rule> = ranked(town.rules() + Place.all.flat_map(place => anywhere(place)))
+pub const rules: List<Rule> =
+  ranked(town.rules() + country.rules() + Place.all.flat_map(place => anywhere(place)))
 
 // Returns none if the action can't be done, in which case no time passes.
 pub fn rule_for(now: Situation, action: Action) -> read Rule? {

@@ -60,3 +60,71 @@ test "Bishop wakes for a sausage" {
   expect end_of(at_butchers() + [:pick_up(:sausage)] + pen_tiny + [:go(:green)])
     == :cornered(:bishop)
 }
+
+const to_green: List<Action> = [:go(:street), :feed(:pickle), :go(:green)]
+const over_bridge: List<Action> = [:go(:bridge), :feed(:salt), :pat(:pepper), :go(:churchyard)]
+
+// Ends on the green at 8:33, with the sausage, the lavender and the ball.
+fn fully_equipped() -> List<Action> {
+  to_green
+    + [:open(:garden), :go(:garden), :deliver(:letter), :feed(:duchess), :pick_up(:ball)]
+    + [:go(:green), :shut(:garden), :go(:street), :wait, :wait, :go(:butchers), :pick_up(:sausage)]
+    + pen_tiny
+    + [:go(:green)]
+}
+
+test "the morning can be won by the towpath" {
+  expect end_of(
+    fully_equipped()
+      + waits(7)
+      + [:go(:lane), :go(:farm), :open(:paddock), :go(:towpath), :throw_ball]
+      + [:go(:churchyard), :go(:church), :deliver(:sausage)]
+  ) == :won
+}
+
+test "the morning can be won among the sheep, but only by getting rid of Rocket" {
+  rest: List<Action> = [:go(:lane), :go(:farm), :open(:paddock), :go(:lane), :go(:bridge)]
+    + [:go(:churchyard), :go(:church), :deliver(:sausage)]
+  expect end_of(fully_equipped() + [:throw_ball] + rest) == :won
+  expect end_of(fully_equipped() + waits(7) + rest) == :too_late
+  expect end_of(fully_equipped() + rest) == :cornered(:rocket)
+}
+
+test "the dachshunds can be appeased, unless there's a sausage" {
+  expect end_of(to_green + [:go(:lane)] + over_bridge + [:go(:church)]) is :standing(_)
+  expect end_of(fully_equipped() + waits(7) + [:go(:lane), :go(:bridge), :go(:churchyard)])
+    == :cornered(:pepper)
+}
+
+test "a garden gate that's left open matters at the church" {
+  expect end_of(to_green + [:open(:garden), :go(:lane)] + over_bridge + [:go(:church)])
+    == :cornered(:duchess)
+}
+
+fn every_action() -> List<Action> { Set.of(rules.map(rule => rule.action)).keys() }
+
+test "every rule decides something in a morning that can really happen" {
+  set_time_limit(120s)
+  var reached = Set.of([dawn()]), used = Set<Int>(), done = 0
+  actions = Place.all.map(place => every_action().filter(action => {
+    rules.any(rule => rule.place == place and rule.action == action)
+  }))
+
+  while done < reached.size {
+    now = copy reached.key_at(done)
+    done += 1
+    for action in actions[Int(now.place)] {
+      rule = rule_for(now, action) else continue
+      used.add(rule.rank)
+      if rule.outcome is :goes_on(change) and now.after(change) is some(next) { reached.add(next) }
+    }
+  }
+
+  expect rules.filter(rule => not used.has(rule.rank)) == []
+}
+
+test "ten of the dogs have a rule for cornering him, and Vesper has nine o'clock" {
+  expect Dog.all.size == 11
+  expect Dog.all.filter(dog => not rules.any(rule => rule.outcome == :cornered(dog)))
+    == [Dog.vesper]
+}
