@@ -56,3 +56,21 @@ pub fn Rule.fits(self, now: Situation, action: Action) -> Bool {
     and now.meets_all(@when)
     and (@outcome is not :goes_on(change) or now.can_afford(change))
 }
+
+// Something to be seen at a place, whenever its conditions hold.
+pub data Sight {
+  place: Place,
+  dog: Dog? = none,
+
+  // Seeing it teaches him these, so its text has to give them away.
+  when: List<Condition> = [],
+  text: Text,
+}
+
+pub fn Sight.is_in_view(self, now: Situation) -> Bool {
+  @place == now.place and now.meets_all(@when)
+}
+
+pub fn dogs_in_view(sights: [Sight], now: Situation) -> List<Dog> {
+  sights.filter_map(sight => if sight.is_in_view(now) { sight.dog } else { none })
+}
