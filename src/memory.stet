@@ -1,0 +1,76 @@
+// What the postman carries from one morning to the next. This module never looks at the village,
+// so all that it foresees comes from what it has been given to remember.
+import ./names { Dog, Place }
+import ./rule { Action, Rule, Sight, dogs_in_view }
+import ./situation { Situation }
+
+// A rule that he has lived through.
+pub data Lesson {
+  rule: Rule,
+  first_morning: Int,
+  times: Int,
+
+  // The dogs that he has done it in front of.
+  witnesses: List<Dog>,
+}
+
+pub type Memory {
+  pub readonly morning: Int,
+  pub readonly lessons: List<Lesson>,
+  pub readonly sights: List<Sight>,
+  pub readonly places: List<Place>,
+  pub readonly cornered_by: List<Dog>,
+}
+
+pub fn Memory.new() -> Memory {
+  Memory { morning: 1, lessons: [], sights: [], places: [], cornered_by: [] }
+}
+
+// Returns the lesson as it now stands.
+pub fn Memory.learn(edit self, rule: Rule, witnesses: [Dog]) -> Lesson {
+  at = @lessons.find_where(lesson => lesson.rule.rank == rule.rank) else @lessons.size
+  if at == @lessons.size {
+    @lessons.push(Lesson { rule, first_morning: @morning, times: 0, witnesses: [] })
+  }
+
+  edit lesson = @lessons[at]
+  lesson.times += 1
+  for dog in witnesses { lesson.witnesses.push_unique(dog) }
+  lesson
+}
+
+// Returns the sights that are new to him.
+pub fn Memory.notice(edit self, place: Place, in_view: [Sight]) -> List<Sight> {
+  new = in_view.filter(sight => not @sights.has(sight))
+  @sights.extend(new)
+  @places.push_unique(place)
+  new
+}
+
+pub fn Memory.wake_again(edit self, cornered_by: Dog) {
+  @cornered_by.push_unique(cornered_by)
+  @morning += 1
+}
+
+// What he expects of a step that he's prepared to take in a shortcut.
+pub data Foresight { rank: Int, next: Situation }
+
+// Returns none unless he has done this here before, in circumstances that fit and in front of these
+// dogs, and it didn't end the morning.
+pub fn Memory.foresee(self, now: Situation, action: Action) -> Foresight? {
+  lesson = try @recall(now, action)
+  :goes_on(change) = lesson.rule.outcome else return none
+  if not dogs_in_view(@sights, now).all(dog => lesson.witnesses.has(dog)) { return none }
+  Foresight { rank: lesson.rule.rank, next: try now.after(change) }
+}
+
+// If several lessons fit, an exception outranks the habit that it's an exception to.
+fn Memory.recall(self, now: Situation, action: Action) -> read Lesson? {
+  var best: Int? = none
+  for at, lesson in @lessons {
+    if not lesson.rule.fits(now, action) { continue }
+    if best is not some(other) or lesson.rule.rank < @lessons[other].rule.rank { best = at }
+  }
+
+  @lessons[try best]
+}
