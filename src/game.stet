@@ -1,0 +1,53 @@
+// The time loop. `Game.act` is the only way that anything happens, whether it's typed or skipped.
+import ./memory { Lesson, Memory }
+import ./names { Dog }
+import ./rule { Action, Rule, Sight, dogs_in_view }
+import ./situation { Situation, dawn }
+import ./village/scenery
+import ./village/village
+
+pub type Game { pub readonly now: Situation, pub readonly memory: Memory }
+
+pub type End = standing(Situation) | cornered(Dog) | won
+
+// One step, and what came of it.
+pub data Turn { before: Situation, lesson: Lesson, end: End, new_sights: List<Sight> }
+
+pub fn Game.new() -> Game {
+  var game = Game { now: dawn(), memory: Memory.new() }
+  _ = game.look_around()
+  game
+}
+
+// Returns none if the action can't be done.
+pub fn Game.act(edit self, action: Action) -> Turn? {
+  before = @now
+  rule = try village.rule_for(before, action)
+  lesson = @memory.learn(rule, dogs_in_view(scenery.sights, before))
+  end = end_of(rule, before)
+  match end {
+    :standing(next) => @now = next
+    :cornered(dog) => {
+      @memory.wake_again(dog)
+      @now = dawn()
+    }
+    :won => {}
+  }
+
+  Turn { before, lesson, end, new_sights: @look_around() }
+}
+
+// After nine, Vesper comes to look for his post.
+fn end_of(rule: Rule, now: Situation) -> End {
+  match rule.outcome {
+    :goes_on(change) => if now.after(change) is some(next) {
+      :standing(next)
+    } else {
+      :cornered(:vesper)
+    }
+    :cornered(dog) => :cornered(dog)
+    :won => :won
+  }
+}
+
+fn Game.look_around(edit self) -> List<Sight> { @memory.notice(@now.place, scenery.in_view(@now)) }

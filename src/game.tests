@@ -1,0 +1,43 @@
+import random
+import ./playing { game_after, play, random_action, to_green, waits }
+
+test "being cornered puts back everything but his memory" {
+  var game = game_after(to_green + [:open(:garden), :go(:garden), :deliver(:letter)])
+  expect game.now.biscuits == 2 and game.now.is_so(:has_lavender)
+  expect game.act(:pick_up(:ball))?.end == :cornered(:duchess)
+  expect game.now == Game.new().now
+  expect game.memory.morning == 2 and game.memory.lessons.size == 7
+  expect game.memory.places == [:office, :street, :green, :garden]
+}
+
+test "an action that can't be done changes nothing" {
+  var game = Game.new()
+  expect game.act(each(Action.go(:church), :feed(:pickle), :throw_ball)) is none
+  expect game == Game.new()
+}
+
+test "he may stand there at nine, but after that Vesper corners him" {
+  var game = game_after(waits(60))
+  expect game.now.minute == 540 and game.memory.morning == 1
+  expect game.act(each(Action.wait, :go(:street)))?.end == :cornered(:vesper)
+  expect game.now == dawn() and game.memory.morning == 2
+}
+
+test "a sight is new only once" {
+  var game = Game.new()
+  expect game.act(:go(:street))?.new_sights.size == 2
+  play(edit game, [:whistle])
+  expect game.act(:go(:street))?.new_sights.size == 0
+}
+
+test "a morning goes the same for a veteran as for a novice" (seed: u32) {
+  var rng = random.new(seed), veteran = Game.new(), novice = Game.new()
+  for _ in 0..300 {
+    action = random_action(veteran, edit rng)
+    turn = veteran.act(action) else panic("it was chosen as possible")
+    first_time = novice.act(action) else panic("the novice couldn't {action.command()}")
+    expect turn.end == first_time.end and turn.lesson.rule == first_time.lesson.rule
+    if turn.end is :cornered(_) { novice = Game.new() }
+    expect veteran.now == novice.now
+  }
+}

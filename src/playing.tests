@@ -1,0 +1,38 @@
+// Helpers that play the game for other modules' tests.
+import random
+import ./game { Game }
+import ./rule { Action }
+import ./village/village
+
+pub const to_green: List<Action> = [:go(:street), :feed(:pickle), :go(:green)]
+
+// From the green.
+pub const to_church: List<Action> =
+  [:go(:lane), :go(:bridge), :feed(:salt), :pat(:pepper)] + [:go(:churchyard), :go(:church)]
+
+pub fn waits(count: Int) -> List<Action> { List.filled(count, Action.wait) }
+
+pub fn play(edit game: Game, actions: [Action]) {
+  for action in actions {
+    _ = game.act(action) else panic("he can't {action.command()}")
+  }
+}
+
+pub fn game_after(actions: [Action]) -> Game {
+  var game = Game.new()
+  play(edit game, actions)
+  game
+}
+
+// Any action that can be done now, short of winning. It's seldom one that he's cornered for, so
+// that a random player gets a long way from the post office.
+pub fn random_action(game: Game, edit rng: random.Rng) -> Action {
+  here = village.rules.filter(rule => rule.fits(game.now, rule.action))
+  loop {
+    action = here[rng.below(here.size)].action
+    outcome = village.rule_for(game.now, action)?.outcome
+    if outcome is some(:goes_on(_)) or (outcome is some(:cornered(_)) and rng.below(12) == 0) {
+      return action
+    }
+  }
+}
