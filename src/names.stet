@@ -12,7 +12,7 @@ pub table Place | title: Str        | aliases: Str {
   farm          | "the farmyard"    | "farmyard, farm"
   towpath       | "the towpath"     | "towpath, river"
   bridge        | "the bridge"      | "bridge"
-  churchyard    | "the churchyard"  | "churchyard"
+  churchyard    | "the churchyard"  | "churchyard, church yard"
   church        | "the church"      | "church, church porch, porch, st rochs"
 }
 

@@ -1,0 +1,154 @@
+// Reads a typed line a phrase at a time. Each `read_` method moves on only if it finds something.
+import ./names { Dog, Gate, Place, Thing }
+
+// A line that can't be understood, and what to tell the player.
+pub data Puzzled { message: Text }
+
+pub type Words { words: List<Text>, at: Size }
+
+const ignored: List<Text> = ["the", "a", "an", "some", "his", "my", "please"]
+const punctuation = ascii_set(" \t\r,;!?\"-")
+
+pub fn Words.new(line: Str) -> Words {
+  plain = line.lower_ascii().replace("'", "").replace("’", "").replace("a.m", "am")
+  var words = List<Text>()
+  for part in plain.split_in(punctuation) {
+    word = part.trim_chars(".")
+    if not word.is_empty() and not ignored.has(word) { words.push(word) }
+  }
+
+  Words { words, at: 0 }
+}
+
+pub fn Words.is_done(self) -> Bool { @at == @words.size }
+
+// For when the next word fits nowhere.
+pub fn Words.puzzled(self) -> Puzzled {
+  word = @words.get(@at)
+    else return Puzzled { message: "Norris waits for the rest of the sentence." }
+  shown = if word.has_controls() or word.size > 30 { "that word" } else { "\"{word}\"" }
+  Puzzled { message: "Norris can make nothing of {shown} there. Try \"help\"." }
+}
+
+pub fn Words.finish(self) {
+  if not @is_done() { fail @puzzled() }
+}
+
+// Reads the longest of these phrases, which are separated by commas.
+pub fn Words.read(edit self, phrases: Str) -> ignorable Bool {
+  var longest = 0
+  for phrase in phrases.split(',') {
+    wanted = phrase.words().list()
+    next = @words[@at..].first_items(wanted.size)
+    if next.size == wanted.size and every i in 0..next.size { next[i] == wanted[i] } {
+      longest = max(longest, wanted.size)
+    }
+  }
+
+  @at += longest
+  longest > 0
+}
+
+pub fn Words.read_place(edit self) -> Place? {
+  for place in Place.all {
+    if @read(place.aliases) { return place }
+  }
+
+  none
+}
+
+pub fn Words.read_gate(edit self) -> Gate? {
+  for gate in Gate.all {
+    if @read(gate.aliases) { return gate }
+  }
+
+  none
+}
+
+pub fn Words.read_thing(edit self) -> Thing? {
+  for thing in Thing.all {
+    if @read(thing.aliases) { return thing }
+  }
+
+  none
+}
+
+pub fn Words.read_dog(edit self) -> Dog? {
+  for dog in Dog.all {
+    if @read("{dog.name}, {dog.breed.lower_ascii()}") { return dog }
+  }
+
+  none
+}
+
+const small_numbers: List<Text> = ["zero", "one", "two", "three", "four", "five", "six", "seven"]
+  + ["eight", "nine", "ten", "eleven", "twelve", "thirteen", "fourteen", "fifteen", "sixteen"]
+  + ["seventeen", "eighteen", "nineteen"]
+
+const tens: List<Text> = ["twenty", "thirty", "forty", "fifty", "sixty"]
+
+// In digits, or in words up to sixty-nine.
+pub fn Words.read_number(edit self) -> Int? {
+  word = copy try @words.get(@at)
+  if tens.find(word) is some(index) {
+    @at += 1
+    for units in 1..=9 {
+      if @read(small_numbers[units]) { return 20 + 10 * index + units }
+    }
+
+    return 20 + 10 * index
+  }
+
+  number = try (small_numbers.find(word) else digits(word))
+  @at += 1
+  number
+}
+
+fn digits(word: Str) -> Int? { Int.of(try word.to_u64()) }
+
+// Returns minutes after midnight, for "8:40", "nine o'clock", "ten to nine", "half past" and so on.
+pub fn Words.read_time(edit self) -> Int? {
+  start = @at
+  time = @read_clock_face() else @read_offset_time() else @read_hour_first()
+  if time is none { @at = start } else { @read("am, sharp") }
+  time
+}
+
+// "8:40", "8.40" or "0840".
+fn Words.read_clock_face(edit self) -> Int? {
+  word = (try @words.get(@at)).trim_suffix("am").replace(":", "").replace(".", "")
+  if not 3 <= word.size <= 4 { return none }
+  number = try digits(word)
+  time = try time_of(number / 100, number % 100)
+  @at += 1
+  time
+}
+
+// "Ten to nine" or "half past". With no hour, it's between eight and nine.
+fn Words.read_offset_time(edit self) -> Int? {
+  start = @at
+  minutes = if @read("half") { 30 } else if @read("quarter") { 15 } else { try @read_number() }
+  @read("minutes, minute")
+  if minutes < 60 {
+    if @read("past") { return time_of(@read_number() else 8, minutes) }
+    if @read("to") and (if @is_done() { some(9) } else { @read_number() }) is some(hour) {
+      return (try time_of(hour, 0)) - minutes
+    }
+  }
+
+  @at = start
+  none
+}
+
+// "Nine", "nine o'clock", "eight forty" or "eight oh five".
+fn Words.read_hour_first(edit self) -> Int? {
+  if @read("9am") { return time_of(9, 0) }
+  hour = try @read_number()
+  if @read("oclock") { return time_of(hour, 0) }
+  @read("oh")
+  time_of(hour, @read_number() else 0)
+}
+
+fn time_of(hour: Int, minute: Int) -> Int? {
+  if 1 <= hour <= 23 and 0 <= minute <= 59 { hour * 60 + minute } else { none }
+}
