@@ -1,0 +1,128 @@
+// Turns a typed line into a command.
+import ./names { Dog, Gate, Place, Thing }
+import ./rule { Action }
+import ./situation { clock }
+import ./words { Puzzled, Words }
+
+pub type Command = act(Action) | wait(minutes: Int) | ask(Question) | quit | nothing
+
+// These take no time.
+pub table Question | aliases: Str {
+  look             | "look, look around, l"
+  bag              | "bag, inventory, i, docket, read docket, time"
+  help             | "help, h, commands"
+}
+
+// What fills in the words that a player leaves out, as in "open gate" and "pat the dog".
+pub data Context { place: Place, minute: Int, dogs: List<Dog> }
+
+pub fn parse(line: Str, context: Context) -> Command {
+  var words = Words(line)
+  if words.is_done() { return :nothing }
+  command = read_command(edit words, context)
+  words.finish()
+  command
+}
+
+fn read_command(edit words: Words, context: Context) -> Command {
+  for question in Question.all {
+    if words.read(question.aliases) { return :ask(question) }
+  }
+
+  if words.read("quit, q, exit") { return :quit }
+  if words.read("whistle, give up, restart") { return :act(:whistle) }
+  if words.read("wait, wait for, z") { return read_wait(edit words, context.minute) }
+  if words.read("go, go to, go into, go back to, walk, walk to, enter") {
+    return :act(:go(words.read_place() else fail words.puzzled()))
+  }
+
+  if words.read_place() is some(place) { return :act(:go(place)) }
+  :act(read_handling(edit words, context))
+}
+
+fn read_wait(edit words: Words, now: Int) -> Command {
+  if words.is_done() or words.read("minute") { return :wait(1) }
+  if words.read("until, till") {
+    until = words.read_time() else fail words.puzzled()
+    if until <= now { fail Puzzled { message: "It is {clock(now)} already." } }
+    return :wait(until - now)
+  }
+
+  minutes = words.read_number() else fail words.puzzled()
+  words.read("minutes, minute, min, mins")
+  if minutes == 0 { fail Puzzled { message: "That was quick." } }
+  :wait(minutes)
+}
+
+fn read_handling(edit words: Words, context: Context) -> Action {
+  if words.read("open") { return :open(read_gate(edit words, context.place)) }
+  if words.read("shut, close") { return :shut(read_gate(edit words, context.place)) }
+  if words.read("pat, pet, stroke") { return :pat(choose_dog(read_dog(edit words), context)) }
+  if words.read("knock, knock on door, knock at door") { return :deliver(:letter) }
+  if words.read("take, pick up, collect, buy, get") {
+    return :pick_up(words.read_thing() else fail words.puzzled())
+  }
+
+  is_feeding = words.read("feed")
+  is_throwing = not is_feeding and words.read("throw")
+  if not (is_feeding or is_throwing or words.read("give, deliver, post, hand over, offer")) {
+    fail words.puzzled()
+  }
+
+  // The dog may come before the gift or after it.
+  var dog = read_dog(edit words)
+  thing = words.read_thing()
+  if thing is none and not words.read("biscuit, biscuits") and not is_feeding {
+    fail words.puzzled()
+  }
+
+  if dog is none and words.read("to, for, at") and not words.read("miss pym") {
+    dog = read_dog(edit words)
+  }
+
+  gift = thing else return :feed(choose_dog(dog, context))
+  if dog is not none { _ = choose_dog(dog, context) }
+  if gift == :ball { return :throw_ball }
+  if is_throwing or (gift == :letter and dog is not none) {
+    fail Puzzled { message: "That would be tampering with the Royal Mail." }
+  }
+
+  :deliver(gift)
+}
+
+fn read_gate(edit words: Words, place: Place) -> Gate {
+  if words.read_gate() is some(gate) { return gate }
+  words.read("gate")
+  words.finish()
+  gate_at(place) else fail Puzzled { message: "There's no gate here." }
+}
+
+pub table gate_at(place: Place) -> Gate? {
+  :green or :garden => :garden
+  :alley            => :yard
+  :farm             => :paddock
+  else              => none
+}
+
+// Returns none for "the dog" too.
+fn read_dog(edit words: Words) -> Dog? {
+  if words.read("dog, him, her") { none } else { words.read_dog() }
+}
+
+fn choose_dog(named: Dog?, context: Context) -> Dog {
+  if named is some(dog) {
+    if not context.dogs.has(dog) {
+      fail Puzzled { message: "{dog.title} isn't here, for once." }
+    }
+
+    return dog
+  }
+
+  match context.dogs {
+    [] => fail Puzzled { message: "There's no dog here. He savours it." }
+    [only] => only
+    else => fail Puzzled {
+      message: "Say which: {context.dogs.map(dog => dog.title).join(" or ")}.",
+    }
+  }
+}

@@ -1,0 +1,50 @@
+import ./village/village
+
+fn in_street(line: Str) -> Command {
+  parse(line, Context { place: :street, minute: 485, dogs: [:pickle, :major] })
+}
+
+fn in_alley(line: Str) -> Command {
+  parse(line, Context { place: :alley, minute: 505, dogs: [:tiny] })
+}
+
+test in_street {
+  "  "                        => :nothing
+  "LOOK"                      => :ask(:look)
+  "Go to the butcher's."      => :act(:go(:butchers))
+  "post office"               => :act(:go(:office))
+  "post the letter"           => :act(:deliver(:letter))
+  "give Pickle a biscuit"     => :act(:feed(:pickle))
+  "give a biscuit to Major"   => :act(:feed(:major))
+  "feed the terrier"          => :act(:feed(:pickle))
+  "throw the ball for Pickle" => :act(:throw_ball)
+  "give up"                   => :act(:whistle)
+  "wait"                      => :wait(1)
+  "wait five minutes"         => :wait(5)
+  "wait until twenty past"    => :wait(15)
+}
+
+test in_alley {
+  "open gate"        => :act(:open(:yard))
+  "close"            => :act(:shut(:yard))
+  "open garden gate" => :act(:open(:garden))
+  "give biscuit"     => :act(:feed(:tiny))
+  "pat the dog"      => :act(:pat(:tiny))
+}
+
+test "what's unclear is asked about, and never guessed" {
+  expect in_street("give biscuit") fails Puzzled { message: "Say which: Pickle or Major." }
+  expect in_street("pat Tiny") fails Puzzled { message: "Tiny isn't here, for once." }
+  expect in_street("open gate") fails Puzzled { message: "There's no gate here." }
+  expect in_street("wait until 8:05") fails Puzzled { message: "It is 8:05 already." }
+  expect in_street(
+    each("go", "dance", "go green quickly", "wait 0", "give", "take moon")
+  ) fails Puzzled { .. }
+}
+
+test "every action can be typed as it's printed" {
+  for rule in village.rules {
+    typed = parse(rule.action.command(), Context { place: rule.place, minute: 480, dogs: Dog.all })
+    expect typed == if rule.action == :wait { :wait(1) } else { :act(rule.action) }
+  }
+}
