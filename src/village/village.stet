@@ -13,6 +13,11 @@ pub fn rule_for(now: Situation, action: Action) -> read Rule? {
   rules.first_where(rule => rule.fits(now, action))
 }
 
+// The places that are one step away, dogs and gates permitting.
+pub fn exits(from: Place) -> List<Place> {
+  Place.all.filter(to => rules.any(rule => rule.place == from and rule.action == :go(to)))
+}
+
 fn ranked(take in_order: List<Rule>) -> List<Rule> {
   for rank, edit rule in in_order { rule.rank = rank }
   in_order

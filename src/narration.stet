@@ -1,0 +1,107 @@
+// Tells the player what is happening, a step at a time.
+import ./command { gate_at }
+import ./game { Game, Turn }
+import ./memory { Memory }
+import ./names { Dog }
+import ./page { Page, capitalized, series }
+import ./situation { Situation, clock }
+import ./village/scenery
+import ./village/village
+
+pub const docket = "COLLECT one sausage, Hogg's. DELIVER to V., the church porch, BY NINE."
+
+pub fn opening(edit page: Page, game: Game) {
+  page.say("""
+    ELEVEN DOGS, ONE MORNING
+
+    It is eight o'clock on Norris's first Tuesday as postman of Nether Barking. He has three dog
+    biscuits, a letter for Miss Pym at Rose Cottage, and a docket that has been in the tray for
+    some time:
+    """)
+  page.gap()
+  page.item(docket)
+  page.gap()
+  page.say("""
+    It shouldn't take long. (Try "go to the High Street", or "help".)
+    """)
+  page.gap()
+  scene(edit page, game.now)
+}
+
+pub fn scene(edit page: Page, now: Situation) {
+  page.say(now.place.title.upper_ascii())
+  var prose: List<Text> = [scenery.description(now.place)]
+  for sight in scenery.in_view(now) { prose.push(sight.text) }
+  if gate_at(now.place) is some(gate) {
+    prose.push(
+      "{capitalized(gate.title)} is {if now.is_so(gate.is_open) { "open" } else { "shut" }}."
+    )
+  }
+
+  page.say(prose.join(" "))
+  page.say(ways(now))
+}
+
+pub fn ways(now: Situation) -> Text {
+  "Ways lead to {series(village.exits(now.place).map(place => "{place.title}"))}."
+}
+
+pub fn status(game: Game) -> Text {
+  now = game.now
+  "[Morning {game.memory.morning}, {clock(now.minute)}, {now.place.title}, {now.biscuits.with_noun("biscuit")}]"
+}
+
+// `game` is as the turn left it.
+pub fn turn(edit page: Page, turn: Turn, game: Game) {
+  page.say(turn.lesson.rule.story)
+  match turn.end {
+    :standing(now) if now.place != turn.before.place => {
+      page.gap()
+      scene(edit page, now)
+    }
+    :standing(now) => for sight in scenery.in_view(now) {
+      if sight.is_in_view(turn.before) { continue }
+      page.say(
+        if turn.lesson.rule.action == :wait {
+          "{clock(now.minute)}. {sight.text}"
+        } else {
+          sight.text
+        }
+      )
+    }
+    :cornered(dog) => {
+      cornering(edit page, dog, game.memory)
+      page.gap()
+      scene(edit page, game.now)
+    }
+    :won => {}
+  }
+}
+
+const wakings: List<Text> = [
+  "The light goes odd. It is eight o'clock on Tuesday, and he has three biscuits.",
+  "Eight o'clock. Tuesday. Three biscuits. He is beginning to see a pattern.",
+  "Eight o'clock. His trousers are whole again, which is something.",
+  "Eight o'clock. He says 'Tuesday' before he has looked at the calendar.",
+  "Eight o'clock. He wonders whether any of this counts towards his pension.",
+  "Eight o'clock. The same fly is on the same window. They nod to each other.",
+  "Eight o'clock. His mother wanted him to go into the bank.",
+]
+
+fn cornering(edit page: Page, dog: Dog, memory: Memory) {
+  page.gap()
+  if dog == :vesper {
+    page.say("""
+      But nine has struck, and the post hasn't come. An old black dog is standing in front of him,
+      and, whichever way he turns, in front of him still. It doesn't growl. It is prepared to wait
+      all morning, as many times as it takes.
+      """)
+    page.gap()
+  }
+
+  page.say(
+    "*** Cornered by {dog.title} the {dog.breed} ({memory.cornered_by.size} of the 11 dogs so far) ***"
+  )
+  page.gap()
+  page.say(wakings[(memory.morning - 2) % wakings.size])
+}
