@@ -4,6 +4,7 @@ import ./game { Game }
 import ./names { Thing }
 import ./narration
 import ./page { Page, series }
+import ./refusal
 import ./rule { Action, dogs_in_view }
 import ./village/scenery
 
@@ -49,7 +50,7 @@ pub fn Session.reply(edit self, line: Str) -> Page {
 
 fn Session.act(edit self, edit page: Page, action: Action) {
   turn = @game.act(action) else {
-    page.say("He can't do that here.")
+    page.say(refusal.reason(@game.now, action))
     return
   }
 
