@@ -74,3 +74,13 @@ fn Memory.recall(self, now: Situation, action: Action) -> read Lesson? {
 
   @lessons[try best]
 }
+
+// Each thing that he has ever done there.
+pub fn Memory.actions_at(self, place: Place) -> List<Action> {
+  var actions = List<Action>()
+  for lesson in @lessons {
+    if lesson.rule.place == place { actions.push_unique(lesson.rule.action) }
+  }
+
+  actions
+}

@@ -1,0 +1,71 @@
+// Splices remembered steps into routes. It has only the postman's memory to go on.
+import ./memory { Memory }
+import ./names { Place }
+import ./rule { Action }
+import ./situation { Condition, Situation, eight, nine }
+
+// The least tiring way that has been found to a situation. `last` is none for the start.
+data Way { effort: Int, last: Link? }
+data Link { from: Situation, action: Action }
+
+// Every situation that he believes he can reach from a start.
+pub type Reach { ways: Map<Situation, Way> }
+
+pub fn Reach.new(memory: Memory, start: Situation) -> Reach {
+  actions = Place.all.map(place => memory.actions_at(place))
+  var ways = Map.of_pairs([(start, Way { effort: 0, last: none })])
+  var due = List.filled(nine - eight + 1, List<Situation>())
+  due[start.minute - eight].push(start)
+
+  // Every step takes time, so all of the ways into a minute are known before any leads out of it.
+  for minute in start.minute..=nine {
+    for now in replace(edit due[minute - eight], []) {
+      so_far = ways[now].effort
+      for action in actions[Int(now.place)] {
+        next = memory.foresee(now, action)?.next else continue
+        effort = so_far + effort_of(action)
+        match ways.get(next)?.effort {
+          none => due[next.minute - eight].push(next)
+          some(other) => if other <= effort { continue }
+        }
+
+        ways[next] = Way { effort, last: Link { from: now, action } }
+      }
+    }
+  }
+
+  Reach { ways }
+}
+
+// With time to kill he'd rather stand than pace, and rather pace than give things away.
+fn effort_of(action: Action) -> Int {
+  match action {
+    :wait => 0
+    :feed(_) | :throw_ball => 100
+    else => 1
+  }
+}
+
+// Returns the earliest situation that meets the goal, and of those the least tiring.
+pub fn Reach.best(self, goal: [Condition]) -> Situation? {
+  var best: Situation? = none, least = (0, 0)
+  for situation, way in @ways {
+    cost = (Int(situation.minute), way.effort)
+    if situation.meets_all(goal) and (best is none or cost < least) {
+      best = situation
+      least = cost
+    }
+  }
+
+  best
+}
+
+pub fn Reach.route(self, goal: [Condition]) -> List<Action>? {
+  var at = try @best(goal), route = List<Action>()
+  while @ways[at].last is some(link) {
+    route.push(link.action)
+    at = link.from
+  }
+
+  route.reversed()
+}
