@@ -10,6 +10,8 @@ pub const rules: List<Rule> =
 
 // Returns none if the action can't be done, in which case no time passes.
 pub fn rule_for(now: Situation, action: Action) -> read Rule? {
+  from constants
+
   rules.first_where(rule => rule.fits(now, action))
 }
 

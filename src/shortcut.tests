@@ -1,0 +1,90 @@
+import random
+import ./names { Fact, Place }
+import ./planner { Reach }
+import ./playing { game_after, play, random_action, to_church, to_green, waits }
+import ./rule { Rule, Sight }
+import ./situation { Condition, dawn, eight }
+import ./village/scenery
+import ./village/village
+
+fn ask(edit game: Game, goal: [Condition]) -> Journey? {
+  follow(edit game, try Reach(game.memory, game.now).route(goal))
+}
+
+const pen_tiny: List<Action> = [:go(:alley), :open(:yard), :feed(:tiny), :shut(:yard)]
+
+test "two mornings that each went well can be spliced into a surprise" {
+  to_shop = [Action.go(:street)] + waits(18) + [:go(:butchers)]
+  var game = game_after(to_shop + [:pick_up(:sausage), :whistle])
+  play(edit game, to_shop + pen_tiny + [:wait, :wait, :wait, :wait, :go(:green), :whistle])
+  goal: List<Condition> = [:at(:green), :so(:has_sausage)]
+
+  journey = ask(edit game, goal) else panic("he has done each part")
+  expect journey.is_surprised and journey.turns.last()?.end == :cornered(:bishop)
+  expect game.now == dawn()
+  expect ask(edit game, goal) is none
+}
+
+test "he halts at the sight of a dog that wasn't there before, and then plans around it" {
+  var game = game_after(to_green + [:open(:garden), :go(:garden), :deliver(:letter), :go(:green)])
+  play(edit game, [Action.shut(:garden)] + to_church + [:whistle])
+  goal: List<Condition> = [:at(:church), :so(:has_lavender)]
+
+  // He has never seen any good come of shutting the gate, so he doesn't bother.
+  expect ask(edit game, goal)?.is_surprised == true
+  expect game.now.place == :churchyard and game.now.is_so(:garden_gate_open)
+
+  play(edit game, [:whistle])
+  expect ask(edit game, goal)?.is_surprised == false
+  expect game.now.place == :church and not game.now.is_so(:garden_gate_open)
+}
+
+test "a surprise on the last step is still a surprise" {
+  var game = game_after(to_green + [:wait, :whistle])
+  expect ask(edit game, [:at(:green), :from(eight + 28)])?.is_surprised == true
+  expect game.now.minute == eight + 28
+}
+
+// A plain record of all that has happened, kept apart from the postman's own memory.
+data Diary { game: Game, lived: List<Rule>, seen: List<Sight> }
+
+// Takes a step by hand, and returns whether anything about it was new.
+fn Diary.type(edit self, action: Action) -> Bool {
+  rule = village.rule_for(@game.now, action) else panic("he can't {action.command()}")
+  known = @lived.size + @seen.size
+  _ = @game.act(action)
+  @lived.push_unique(rule)
+  for sight in scenery.in_view(@game.now) { @seen.push_unique(sight) }
+  @lived.size + @seen.size > known
+}
+
+fn random_goal(edit rng: random.Rng) -> List<Condition> {
+  var goal: List<Condition> = [:at(Place.all[rng.below(Place.all.size)])]
+  if rng.below(2) == 0 { goal.push(:so(Fact.all[rng.below(Fact.all.size)])) }
+  if rng.below(3) == 0 { goal.push(:from(eight + rng.below(60))) }
+  goal
+}
+
+test "a shortcut is old steps, typed out, up to the first new thing" (seed: u32) {
+  set_time_limit(120s)
+  var rng = random.new(seed), diary = Diary { game: Game.new(), lived: [], seen: [] }
+  for _ in 0..16 {
+    for _ in 0..rng.below(24) { _ = diary.type(random_action(diary.game, edit rng)) }
+    goal = random_goal(edit rng)
+    route = Reach(diary.game.memory, diary.game.now).route(goal) else continue
+    var skipping = copy diary.game
+    journey = follow(edit skipping, route)
+
+    var typed = 0, is_new = false
+    while typed < route.size and not is_new {
+      now = diary.game.now
+      expect diary.lived.any(rule => rule.fits(now, route[typed]) and rule.outcome is :goes_on(_))
+      is_new = diary.type(route[typed])
+      typed += 1
+    }
+
+    expect skipping == diary.game
+    expect journey.turns.size == typed and journey.is_surprised == is_new
+    expect is_new or skipping.now.meets_all(goal)
+  }
+}
