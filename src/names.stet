@@ -1,19 +1,19 @@
 // Everything in Nether Barking that has a name. An `aliases` column lists what a player may call
 // it, separated by commas.
 
-pub table Place | title: Str        | aliases: Str {
-  office        | "the post office" | "post office, office"
-  street        | "the High Street" | "high street, street"
-  butchers      | "the butcher's"   | "butchers, butchers shop, butcher, hoggs, shop"
-  alley         | "the alley"       | "alley, back alley"
-  green         | "the green"       | "green, village green"
-  garden        | "the garden"      | "garden, rose cottage, rose cottage garden, cottage"
-  lane          | "Mill Lane"       | "mill lane, lane"
-  farm          | "the farmyard"    | "farmyard, farm"
-  towpath       | "the towpath"     | "towpath, river"
-  bridge        | "the bridge"      | "bridge"
-  churchyard    | "the churchyard"  | "churchyard, church yard"
-  church        | "the church"      | "church, church porch, porch, st rochs"
+pub table Place | title: Str        | preposition: Str | aliases: Str {
+  office        | "the post office" | "at"             | "post office, office"
+  street        | "the High Street" | "in"             | "high street, street"
+  butchers      | "the butcher's"   | "at"             | "butchers, butchers shop, butcher, hoggs, shop"
+  alley         | "the alley"       | "in"             | "alley, back alley"
+  green         | "the green"       | "on"             | "green, village green"
+  garden        | "the garden"      | "in"             | "garden, rose cottage, rose cottage garden, cottage"
+  lane          | "Mill Lane"       | "in"             | "mill lane, lane"
+  farm          | "the farmyard"    | "in"             | "farmyard, farm"
+  towpath       | "the towpath"     | "on"             | "towpath, river"
+  bridge        | "the bridge"      | "at"             | "bridge"
+  churchyard    | "the churchyard"  | "in"             | "churchyard, church yard"
+  church        | "the church"      | "at"             | "church, church porch, porch, st rochs"
 }
 
 pub table Dog | title: Str | breed: Str {

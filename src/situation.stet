@@ -84,7 +84,7 @@ pub fn clock(minute: Int) -> Text { "{minute / 60}:{(minute % 60).zero_pad(2)}" 
 // Words that can follow a verb, such as "with the sausage" or "by 9:00".
 pub fn Condition.phrase(self) -> Text {
   match self {
-    :at(place) => "at {place.title}"
+    :at(place) => "{place.preposition} {place.title}"
     :so(fact) => fact.so
     :not_so(fact) => fact.not_so
     :biscuits(count) => "with {count.with_noun("biscuit")}"
@@ -92,4 +92,21 @@ pub fn Condition.phrase(self) -> Text {
     :from(minute) => "from {clock(minute)}"
     :by(minute) => "by {clock(minute)}"
   }
+}
+
+// Puts conditions into words, with the two ends of a span of time as one phrase.
+pub fn describe(conditions: [Condition]) -> Text {
+  var phrases = List<Text>()
+  for at, condition in conditions {
+    if condition is :by(last) and conditions.get(at - 1) is some(:from(first)) {
+      phrases.pop()
+      phrases.push(
+        if first == last { "at {clock(last)}" } else { "from {clock(first)} to {clock(last)}" }
+      )
+    } else {
+      phrases.push(condition.phrase())
+    }
+  }
+
+  phrases.join(" ")
 }

@@ -27,3 +27,9 @@ test "both ends of a span of time are in it" {
   minute = each(498..505)
   expect Situation { ..dawn(), minute }.meets_all(span) == [500, 501, 502].has(minute)
 }
+
+test describe {
+  [:at(:green), :by(540), :biscuits(2)]  => "on the green by 9:00 with 2 biscuits"
+  [:from(500), :by(504), :so(:has_ball)] => "from 8:20 to 8:24 with the ball"
+  [:from(500), :by(500)]                 => "at 8:20"
+}

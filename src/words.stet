@@ -49,6 +49,9 @@ pub fn Words.read(edit self, phrases: Str) -> ignorable Bool {
   longest > 0
 }
 
+// Reads a phrase that's written as the game prints it, with capitals and articles.
+pub fn Words.read_printed(edit self, phrase: Str) -> Bool { @read(Words(phrase).words.join(" ")) }
+
 pub fn Words.read_place(edit self) -> Place? {
   for place in Place.all {
     if @read(place.aliases) { return place }

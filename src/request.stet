@@ -1,0 +1,97 @@
+// Reads the situation that a player names, such as "the church by nine with the sausage".
+import ./names { Fact }
+import ./situation { Condition, biscuit_ration }
+import ./words { Puzzled, Words }
+
+// Reads to the end of the line. A word that isn't understood is never skipped, since he would then
+// set off to do something that wasn't asked.
+pub fn read_goal(edit words: Words) -> List<Condition> {
+  var goal = List<Condition>(), is_without = false
+  while goal.is_empty() or not words.is_done() {
+    // "Without" carries on through a list of things, as in "without the ball or the letter".
+    if not goal.is_empty() {
+      words.read(if is_without { "and, but, or" } else { "and, but" })
+    }
+
+    is_denied = words.read("without, with no, no")
+    is_without = is_denied or (not words.read("with, carrying, holding") and is_without)
+
+    if not is_denied and read_where_or_when(edit words) is some(conditions) {
+      goal.append(conditions)
+    } else if read_state(edit words) is some((fact, is_so)) {
+      goal.push(condition(fact, is_so != is_denied))
+    } else if not is_denied and words.read("tiny penned, tiny shut in") {
+      goal.append([:so(:tiny_in_yard), :not_so(:yard_gate_open)])
+    } else if words.read_thing() is some(thing) {
+      goal.push(condition(thing.is_carried, not is_without))
+    } else {
+      goal.push(read_biscuits(edit words, is_without))
+    }
+  }
+
+  distinct = Set.of(goal).keys()
+  if distinct.count(part => part is :at(_)) > 1 {
+    fail Puzzled { message: "He can only be asked to end up in one place." }
+  }
+
+  distinct
+}
+
+fn condition(fact: Fact, is_so: Bool) -> Condition {
+  if is_so { :so(fact) } else { :not_so(fact) }
+}
+
+fn read_where_or_when(edit words: Words) -> List<Condition>? {
+  if words.read("by") { return [:by(read_time(edit words))] }
+  if words.read("before") { return [:by(read_time(edit words) - 1)] }
+  if words.read("from") { return [:from(read_time(edit words))] }
+  if words.read("after") { return [:from(read_time(edit words) + 1)] }
+
+  // "The garden" is a place, but "the garden gate" isn't.
+  var ahead = copy words
+  if ahead.read_gate() is not none { return none }
+
+  has_preposition = words.read("to, back to, at, in, into, on")
+  if words.read_place() is some(place) { return [:at(place)] }
+  if not has_preposition { return none }
+  time = read_time(edit words)
+  [:from(time), :by(time)]
+}
+
+fn read_time(edit words: Words) -> Int { words.read_time() else fail words.puzzled() }
+
+// The state of a gate, a dog or the like, and whether it's wanted so or not so.
+fn read_state(edit words: Words) -> (Fact, Bool)? {
+  if words.read_gate() is some(gate) {
+    if words.read("open") { return (gate.is_open, true) }
+    if words.read("shut, closed") { return (gate.is_open, false) }
+    fail Puzzled { message: "Say whether {gate.title} is to be open or shut." }
+  }
+
+  if words.read("letter delivered, letter posted") { return (:has_letter, false) }
+  if words.read("sheep out") { return (:sheep_loose, true) }
+  for fact in Fact.all {
+    if fact is :has_letter | :has_sausage | :has_lavender | :has_ball { continue }
+    if words.read_printed(fact.so.trim_prefix("with ")) { return (fact, true) }
+    if words.read_printed(fact.not_so.trim_prefix("with ")) { return (fact, false) }
+  }
+
+  none
+}
+
+fn read_biscuits(edit words: Words, is_without: Bool) -> Condition {
+  count = if is_without {
+    words.read("any")
+    0
+  } else {
+    words.read_number() else 1
+  }
+
+  if not words.read("biscuit, biscuits") { fail words.puzzled() }
+  if count > biscuit_ration {
+    fail Puzzled { message: "He is only issued with three biscuits." }
+  }
+
+  words.read("left")
+  if count == 0 { :no_biscuits } else { :biscuits(count) }
+}

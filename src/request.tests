@@ -1,0 +1,44 @@
+import ./names { Place }
+
+fn goal_in(line: Str) -> List<Condition> {
+  var words = Words(line)
+  read_goal(edit words)
+}
+
+test goal_in {
+  "to the church by nine with the sausage" => [:at(:church), :by(540), :so(:has_sausage)]
+  "the sausage to the church before 8:50"  => [:so(:has_sausage), :at(:church), :by(529)]
+  "to the street at twenty past"           => [:at(:street), :from(500), :by(500)]
+  "lane after 8:40"                        => [:at(:lane), :from(521)]
+  "with the ball and two biscuits"         => [:so(:has_ball), :biscuits(2)]
+  "with a biscuit left"                    => [:biscuits(1)]
+  "without the ball or any biscuits"       => [:not_so(:has_ball), :no_biscuits]
+  "with no ball but with the letter"       => [:not_so(:has_ball), :so(:has_letter)]
+  "garden with the garden gate closed"     => [:at(:garden), :not_so(:garden_gate_open)]
+  "without the ball and the sheep out"     => [:not_so(:has_ball), :so(:sheep_loose)]
+  "without Pickle fed"                     => [:not_so(:pickle_fed)]
+  "Tiny penned"                            => [:so(:tiny_in_yard), :not_so(:yard_gate_open)]
+}
+
+test "no part of a request is dropped or guessed at" {
+  expect goal_in(
+    each("", "to", "church by", "church with", "church by teatime", "church quickly")
+  ) fails Puzzled { .. }
+}
+
+test "he can't be in two places, or offered a choice" {
+  expect goal_in(
+    each("church and the green", "with the ball or the letter", "with the yard gate")
+  ) fails Puzzled { .. }
+}
+
+test "he can't be asked for more biscuits than there are" {
+  expect goal_in("with four biscuits") fails Puzzled { .. }
+}
+
+test "every circumstance can be asked for in the words that the game prints" {
+  var conditions: List<Condition> = [:biscuits(1), :biscuits(3), :no_biscuits, :from(500), :by(540)]
+  for place in Place.all { conditions.push(:at(place)) }
+  for fact in Fact.all { conditions.append([:so(fact), :not_so(fact)]) }
+  for wanted in conditions { expect goal_in(wanted.phrase()) == [wanted] }
+}
