@@ -1,15 +1,24 @@
 // Turns a typed line into a command.
 import ./names { Dog, Gate, Place, Thing }
+import ./request
 import ./rule { Action }
-import ./situation { clock }
+import ./situation { Condition, clock }
 import ./words { Puzzled, Words }
 
-pub type Command = act(Action) | wait(minutes: Int) | ask(Question) | quit | nothing
+pub type Command =
+  | act(Action)
+  | wait(minutes: Int)
+  | skip_to(goal: List<Condition>)
+  | again
+  | ask(Question)
+  | quit
+  | nothing
 
 // These take no time.
 pub table Question | aliases: Str {
   look             | "look, look around, l"
   bag              | "bag, inventory, i, docket, read docket, time"
+  steps            | "steps"
   help             | "help, h, commands"
 }
 
@@ -32,12 +41,40 @@ fn read_command(edit words: Words, context: Context) -> Command {
   if words.read("quit, q, exit") { return :quit }
   if words.read("whistle, give up, restart") { return :act(:whistle) }
   if words.read("wait, wait for, z") { return read_wait(edit words, context.minute) }
-  if words.read("go, go to, go into, go back to, walk, walk to, enter") {
-    return :act(:go(words.read_place() else fail words.puzzled()))
+  if words.read("again, g, carry on, continue") { return :again }
+  if words.read("get, fetch, reach, skip, be") {
+    goal = request.read_goal(edit words)
+    return if thing_to_hand(goal, context.place) is some(thing) {
+      :act(:pick_up(thing))
+    } else {
+      :skip_to(goal)
+    }
+  }
+
+  // These are single steps, unless there's more to them, as in "take the sausage to the church".
+  if words.read("go, go back, walk, enter") {
+    goal = request.read_goal(edit words)
+    return if goal[..] is [:at(place)] { :act(:go(place)) } else { :skip_to(goal) }
+  }
+
+  if words.read("take, pick up, collect, buy") {
+    var ahead = copy words
+    thing = ahead.read_thing() else fail ahead.puzzled()
+    goal = request.read_goal(edit words)
+    return if ahead.is_done() { :act(:pick_up(thing)) } else { :skip_to(goal) }
   }
 
   if words.read_place() is some(place) { return :act(:go(place)) }
   :act(read_handling(edit words, context))
+}
+
+// "Get the ball" is a single step if he's standing where the ball is kept.
+fn thing_to_hand(goal: [Condition], place: Place) -> Thing? {
+  match (goal, place) {
+    ([:so(:has_ball)], :garden) => :ball
+    ([:so(:has_sausage)], :butchers) => :sausage
+    else => none
+  }
 }
 
 fn read_wait(edit words: Words, now: Int) -> Command {
@@ -59,9 +96,6 @@ fn read_handling(edit words: Words, context: Context) -> Action {
   if words.read("shut, close") { return :shut(read_gate(edit words, context.place)) }
   if words.read("pat, pet, stroke") { return :pat(choose_dog(read_dog(edit words), context)) }
   if words.read("knock, knock on door, knock at door") { return :deliver(:letter) }
-  if words.read("take, pick up, collect, buy, get") {
-    return :pick_up(words.read_thing() else fail words.puzzled())
-  }
 
   is_feeding = words.read("feed")
   is_throwing = not is_feeding and words.read("throw")

@@ -24,6 +24,18 @@ test in_street {
   "wait until twenty past"    => :wait(15)
 }
 
+test "a named situation is a shortcut, and a bare place or thing is a step" {
+  errand = Command.skip_to([:at(:church), :by(540), :so(:has_sausage)])
+  expect in_street("Get to the church by nine with the sausage.") == errand
+  expect in_street("go to the church by nine with the sausage") == errand
+  expect in_street("take the sausage to the church") == :skip_to([:so(:has_sausage), :at(:church)])
+  expect in_street("get to the green") == :skip_to([:at(:green)])
+  expect in_street("go to the green") == :act(:go(:green))
+  expect in_street("get the ball") == :skip_to([:so(:has_ball)])
+  expect parse("get the ball", Context { place: :garden, minute: 490, dogs: [] })
+    == :act(:pick_up(:ball))
+}
+
 test in_alley {
   "open gate"        => :act(:open(:yard))
   "close"            => :act(:shut(:yard))

@@ -30,7 +30,8 @@ pub fn reason(now: Situation, action: Action) -> Text {
 fn cannot_go(now: Situation, place: Place) -> Text {
   if place == now.place { return "He is there already." }
   if village.exits(now.place).has(place) { return "The garden gate is shut." }
-  "There's no way straight to {place.title} from here. {narration.ways(now)}"
+  "There's no way straight to {place.title} from here. {narration.ways(now)} "
+    + "To splice a longer route from memory, say \"get to {place.title}\"."
 }
 
 fn cannot_move(gate: Gate, place: Place, position: Str) -> Text {

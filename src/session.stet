@@ -4,11 +4,22 @@ import ./game { Game }
 import ./names { Thing }
 import ./narration
 import ./page { Page, series }
+import ./planner { Reach }
 import ./refusal
 import ./rule { Action, dogs_in_view }
+import ./shortcut
+import ./situation { Condition, describe }
+import ./summary
 import ./village/scenery
 
-pub type Session { pub readonly game: Game, pub readonly is_over: Bool = false }
+pub type Session {
+  pub readonly game: Game,
+  pub readonly is_over: Bool = false,
+  last_goal: List<Condition>? = none,
+
+  // What the latest shortcut really did.
+  last_steps: List<Action> = [],
+}
 
 pub fn Session.new() -> Session { Session { game: Game.new() } }
 
@@ -36,6 +47,12 @@ pub fn Session.reply(edit self, line: Str) -> Page {
   match typed {
     :act(action) => @act(edit page, action)
     :wait(minutes) => @wait(edit page, minutes)
+    :skip_to(goal) => @skip_to(edit page, goal)
+    :again => if @last_goal is some(goal) {
+      @skip_to(edit page, goal)
+    } else {
+      page.say("He hasn't been asked to get anywhere yet.")
+    }
     :ask(question) => @answer(edit page, question)
     :quit => {
       page.say("Norris goes back to bed. It will still be Tuesday.")
@@ -71,6 +88,23 @@ fn Session.wait(edit self, edit page: Page, minutes: Int) {
   }
 }
 
+fn Session.skip_to(edit self, edit page: Page, goal: [Condition]) {
+  @last_goal = copy goal
+  route = Reach(@game.memory, @game.now).route(goal) else {
+    page.say("He knows no way.")
+    return
+  }
+
+  if route.is_empty() {
+    page.say("'I am {describe(goal)},' says Norris. 'This is it. This is what it's like.'")
+    return
+  }
+
+  journey = shortcut.follow(edit @game, route)
+  @last_steps = journey.turns.map(turn => turn.lesson.rule.action)
+  summary.tell(edit page, journey, goal, @game)
+}
+
 fn Session.answer(self, edit page: Page, question: Question) {
   match question {
     :look => narration.scene(edit page, @game.now)
@@ -79,6 +113,13 @@ fn Session.answer(self, edit page: Page, question: Question) {
       carried = things.map(thing => "{thing.title}") + [@game.now.biscuits.with_noun("biscuit")]
       page.say("He has {series(carried)}. The docket says:")
       page.item(narration.docket)
+    }
+    :steps if @last_steps.is_empty() => page.say("He hasn't taken a shortcut yet.")
+    :steps => {
+      page.say("His last shortcut was the same as typing:")
+      for run in @last_steps.chunks_by(action => action) {
+        page.item(if run.size == 1 { run[0].command() } else { "wait {run.size}" })
+      }
     }
     :help => page.show(help)
   }
@@ -89,6 +130,11 @@ const help = """
     go to PLACE        open gate, shut gate     give DOG a biscuit, pat DOG
     take THING         deliver THING            throw the ball
     wait, wait 5, wait until 8:20               whistle (gives up this morning)
-  Things to ask, which don't:
+  Shortcuts, which he splices together from things that he has done before:
+    get to the green                            get the sausage
+    get to the church by nine with the sausage  get to the street at 8:20
+    get to the lane with two biscuits and the garden gate shut
+    again (asks for the same situation)         steps (spells out the last one)
+  Things to ask, which take no time:
     look, bag, help, quit
   """

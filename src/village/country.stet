@@ -45,7 +45,7 @@ fn garden() -> List<Rule> {
       when: [:not_so(:ball_taken), :so(:duchess_fed)],
       outcome: :goes_on(Change { sets: [:ball_taken, :has_ball] }),
       story: "The ball goes into the mailbag. It is damp. He tries not to think of it as theft.",
-      recap: "stole her ball",
+      recap: "stole Duchess's ball",
     },
     Rule {
       place: :garden,

@@ -125,7 +125,7 @@ fn alley() -> List<Rule> {
       when: [:so(:tiny_in_yard), :so(:yard_gate_open)],
       outcome: :goes_on(Change { clears: [:yard_gate_open] }),
       story: "He drops the latch on Tiny. The crunching stops, and then, philosophically, resumes.",
-      recap: "shut the gate on him",
+      recap: "shut Tiny in",
     },
     opening(:alley, :yard, "The yard gate groans open. Tiny takes an interest."),
     shutting(:alley, :yard, "He shuts the gate on half a ton of coal and no dog."),

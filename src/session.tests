@@ -1,0 +1,61 @@
+import ./situation { dawn }
+
+// Types commands that are separated by semicolons, and returns the last reply as one line.
+fn Session.type(edit self, commands: Str) -> Text {
+  var reply = ""
+  for line in commands.split(';') { reply = @reply(line).lines.join(" ") }
+  reply.words().list().join(" ")
+}
+
+const to_green = "street; feed pickle; green"
+const to_church = "lane; bridge; feed salt; pat pepper; churchyard; church"
+
+test "a shortcut is summed up, and names the mornings that it's made of" {
+  var session = Session.new()
+  _ = session.type("{to_green}; whistle; {to_green}; {to_church}; whistle")
+  expect session.type("get to the church by nine").contains(
+    """
+      and splices mornings 1 and 2. 'I trudged to the High Street, paid Pickle his toll (that's 3
+      times now), and plodded to the bridge by way of the green and Mill Lane. Then I fed Salt,
+      patted Pepper, and tramped to the church by way of the churchyard. So here I am, at the church
+      by 9:00.
+      """.replace("\n", " ")
+  )
+  expect session.game.now.place == :church
+}
+
+test "typing what \"steps\" prints gives the same game" {
+  var session = Session.new()
+  _ = session.type("street; wait until 8:20; butchers; take sausage; whistle")
+  var by_hand = copy session
+  _ = session.type("get the sausage")
+  steps = session.reply("steps").lines.filter(line => line.starts_with("  "))
+  expect steps
+    == ["  go to the High Street", "  wait 18", "  go to the butcher's", "  take the sausage"]
+  _ = by_hand.type(steps.join(";"))
+  expect by_hand.game == session.game
+}
+
+test "a new sight stops a shortcut, and \"again\" carries on" {
+  var session = Session.new()
+  _ = session.type("{to_green}; wait; whistle")
+  reply = session.type("get to the green at 8:28")
+  expect reply.contains("stood about until 8:28. Same as ever. Only... hang on.' Rocket")
+  expect reply.contains("the shortcut has stopped")
+  expect session.type("again").contains("This is it.")
+}
+
+test "a step that goes wrong is told in full" {
+  var session = Session.new()
+  _ = session.type("street; wait 18; butchers; take sausage; whistle; get to the butcher's")
+  _ = session.type("alley; open gate; feed tiny; shut gate; green; whistle")
+  reply = session.type("get to the green with the sausage")
+  expect reply.contains("All I did next was go to the green, same as ever, and...' Bishop")
+  expect reply.contains("Cornered by Bishop") and session.game.now == dawn()
+}
+
+test "a long wait ends when the morning does" {
+  var session = Session.new()
+  expect session.type("wait 9223372036854775807").contains("Cornered by Vesper")
+  expect session.game.now == dawn() and session.game.memory.morning == 2
+}

@@ -1,0 +1,107 @@
+// The postman's weary account of a shortcut.
+import ./game { Game, Turn }
+import ./narration
+import ./page { Page, series }
+import ./shortcut { Journey }
+import ./situation { Condition, clock, describe }
+
+// `game` is as the journey left it. The journey has at least one turn.
+pub fn tell(edit page: Page, journey: Journey, goal: [Condition], game: Game) {
+  last = journey.turns[journey.turns.size - 1]
+
+  // A step that went as it never has before isn't old news, so it's told in full.
+  is_last_new = last.lesson.times == 1
+  familiar = journey.turns[..journey.turns.size - if is_last_new { 1 } else { 0 }]
+  mood = game.memory.morning + journey.turns.size
+  if not familiar.is_empty() {
+    page.say("Norris {sighs[mood % sighs.size]}, and {sources(familiar)}.")
+    page.gap()
+  }
+
+  var speech = sentences(clauses(familiar))
+  if is_last_new {
+    speech.push("All I did next was {last.lesson.rule.action.command()}, same as ever, and...")
+  } else if journey.is_surprised {
+    speech.push("Same as ever. Only... hang on.")
+  } else {
+    speech.push("So here I am, {describe(goal)}. {grumbles[mood % grumbles.size]}")
+  }
+
+  page.say("'{speech.join(" ")}'")
+  page.gap()
+  if is_last_new {
+    narration.turn(edit page, last, game)
+  } else if journey.is_surprised {
+    page.say(last.new_sights.map(sight => "{sight.text}").join(" "))
+    page.say(narration.ways(game.now))
+  } else {
+    narration.scene(edit page, game.now)
+  }
+
+  if journey.is_surprised {
+    page.gap()
+    page.say("(That was new, so the shortcut has stopped. \"again\" asks for it afresh.)")
+  }
+}
+
+const sighs: List<Text> = ["sighs", "shuts his eyes", "hitches up the bag", "looks at his boots"]
+
+const grumbles: List<Text> = [
+  "I used to like dogs.",
+  "I could do it in my sleep, if I ever got any.",
+  "No, don't thank me. Nobody does.",
+  "These boots are an hour old, and I've had them for weeks.",
+  "And all of it at the flat rate.",
+  "Fresh air, they said. Meet people.",
+  "It's the variety that keeps me going.",
+]
+
+// Names the mornings that taught him these steps.
+fn sources(turns: [Turn]) -> Text {
+  mornings = Set.of(turns.map(turn => turn.lesson.first_morning)).keys().sorted()
+  numbers = series(mornings.map(morning => "{morning}"))
+  if mornings.size == 1 { "goes by morning {numbers}" } else { "splices mornings {numbers}" }
+}
+
+const gaits: List<Text> = ["trudged", "plodded", "tramped", "traipsed", "slogged"]
+
+// A stretch of waiting or of plain walking takes just one clause.
+fn clauses(turns: [Turn]) -> List<Text> {
+  // He complains of the one thing that he has done most, and no more.
+  sorest =
+    turns.find_max_by(turn => if turn.lesson.rule.recap == "" { 0 } else { turn.lesson.times })
+  var told = List<Text>(), walked = List<Text>(), walks = 0
+  for at, turn in turns {
+    rule = turn.lesson.rule
+    :standing(now) = turn.end else panic("a familiar step doesn't end the morning")
+    next = turns.get(at + 1)?.lesson.rule
+    if rule.recap != "" {
+      is_sore = sorest == at and turn.lesson.times > 2
+      told.push(
+        if is_sore { "{rule.recap} (that's {turn.lesson.times} times now)" } else { rule.recap }
+      )
+    } else if rule.action == :wait {
+      if next?.action != :wait { told.push("stood about until {clock(now.minute)}") }
+    } else if next is some(following) and following.action is :go(_) and following.recap == "" {
+      walked.push(now.place.title)
+    } else {
+      via = if walked.is_empty() { "" } else { " by way of {series(walked)}" }
+      told.push("{gaits[walks % gaits.size]} to {now.place.title}{via}")
+      walked.clear()
+      walks += 1
+    }
+  }
+
+  told
+}
+
+const openers: List<Text> = ["I", "Then I", "I", "After that I"]
+
+fn sentences(clauses: [Text]) -> List<Text> {
+  var told = List<Text>()
+  for three in clauses.chunks(3) {
+    told.push("{openers[told.size % openers.size]} {series(three, ", and ")}.")
+  }
+
+  told
+}
