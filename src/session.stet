@@ -1,5 +1,6 @@
 // One sitting at the terminal: takes a line, and returns the reply.
 import ./command { Command, Context, Question }
+import ./excuse
 import ./game { Game }
 import ./names { Thing }
 import ./narration
@@ -90,8 +91,9 @@ fn Session.wait(edit self, edit page: Page, minutes: Int) {
 
 fn Session.skip_to(edit self, edit page: Page, goal: [Condition]) {
   @last_goal = copy goal
-  route = Reach(@game.memory, @game.now).route(goal) else {
-    page.say("He knows no way.")
+  reach = Reach(@game.memory, @game.now)
+  route = reach.route(goal) else {
+    page.say(excuse.no_route(@game.memory, reach, goal))
     return
   }
 

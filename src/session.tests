@@ -59,3 +59,22 @@ test "a long wait ends when the morning does" {
   expect session.type("wait 9223372036854775807").contains("Cornered by Vesper")
   expect session.game.now == dawn() and session.game.memory.morning == 2
 }
+
+table Impossible | request: Str                          | excuse: Str {
+  never_been     | "get to the farm with the ball"       | "to end up in the farmyard, or with the ball."
+  too_late       | "get to the church by 8:20"           | "From a fresh morning I could do it by 8:19."
+  too_soon       | "get to the church by 8:10"           | "at 8:25, but I don't know how to do it by 8:10."
+  no_time        | "get to 7:30"                         | "I don't know how to be anywhere at 7:30."
+  not_both       | "get to the church with two biscuits" | "nothing that's worked so far adds up to both."
+  not_all        | "get to the church, Salt unfed, Pickle fed, 3 biscuits" | "I can do any one of those."
+  spent          | "get three biscuits at 8:01"          | "could be with 3 biscuits at 8:00, but I don't know how"
+}
+
+test "a request that he can't meet is explained, and costs nothing" {
+  impossible = each(Impossible.all)
+  var session = Session.new()
+  _ = session.type("{to_green}; {to_church}; whistle; street; feed pickle; wait 6")
+  before = copy session.game
+  expect session.type(impossible.request).contains(impossible.excuse)
+  expect session.game == before
+}
