@@ -18,6 +18,9 @@ pub type Command =
 pub table Question | aliases: Str {
   look             | "look, look around, l"
   bag              | "bag, inventory, i, docket, read docket, time"
+  notes            | "notes, memory, remember, journal"
+  dogs             | "dogs"
+  map              | "map"
   steps            | "steps"
   help             | "help, h, commands"
 }

@@ -2,6 +2,7 @@
 import ./command { Command, Context, Question }
 import ./excuse
 import ./game { Game }
+import ./journal
 import ./names { Thing }
 import ./narration
 import ./page { Page, series }
@@ -116,6 +117,9 @@ fn Session.answer(self, edit page: Page, question: Question) {
       page.say("He has {series(carried)}. The docket says:")
       page.item(narration.docket)
     }
+    :notes => journal.notes(edit page, @game.memory)
+    :dogs => journal.dogs(edit page, @game.memory)
+    :map => journal.map(edit page, @game.memory)
     :steps if @last_steps.is_empty() => page.say("He hasn't taken a shortcut yet.")
     :steps => {
       page.say("His last shortcut was the same as typing:")
@@ -138,5 +142,5 @@ const help = """
     get to the lane with two biscuits and the garden gate shut
     again (asks for the same situation)         steps (spells out the last one)
   Things to ask, which take no time:
-    look, bag, help, quit
+    look, bag, map, dogs, notes (what he has learned), help, quit
   """
