@@ -84,3 +84,15 @@ pub fn Memory.actions_at(self, place: Place) -> List<Action> {
 
   actions
 }
+
+// What he'd know if these guesses were right. Any real lesson outranks them. This is only for
+// suggesting an experiment, and never for taking a shortcut.
+pub fn Memory.supposing(self, guesses: [Rule]) -> Memory {
+  var hopeful = self
+  first_rank = (@lessons.map(lesson => lesson.rule.rank).max() else 0) + 1
+  for index, guess in guesses {
+    _ = hopeful.learn(Rule { ..copy guess, rank: first_rank + index }, Dog.all)
+  }
+
+  hopeful
+}

@@ -94,7 +94,7 @@ fn Session.skip_to(edit self, edit page: Page, goal: [Condition]) {
   @last_goal = copy goal
   reach = Reach(@game.memory, @game.now)
   route = reach.route(goal) else {
-    page.say(excuse.no_route(@game.memory, reach, goal))
+    page.say(excuse.no_route(@game.memory, @game.now, reach, goal))
     return
   }
 

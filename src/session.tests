@@ -78,3 +78,16 @@ test "a request that he can't meet is explained, and costs nothing" {
   expect session.type(impossible.request).contains(impossible.excuse)
   expect session.game == before
 }
+
+test "he points out a walk that he has only made the other way, but won't take it unasked" {
+  var session = Session.new()
+  _ = session.type("{to_green}; open gate; garden; post letter; green; whistle")
+  _ = session.type("street; wait until 8:20; butchers; take sausage; whistle")
+  expect session.type("get the sausage and the lavender")
+    .contains("I've never tried \"go to the High Street\" on the green.")
+  expect session.game.now == dawn()
+
+  _ = session.type("get to the green with the lavender; street")
+  _ = session.type("get the sausage and the lavender")
+  expect session.game.now.is_so(:has_sausage) and session.game.now.is_so(:has_lavender)
+}
