@@ -37,6 +37,12 @@ pub fn parse(line: Str, context: Context) -> Command {
 }
 
 fn read_command(edit words: Words, context: Context) -> Command {
+  // There's no more to see than `look` shows, so it doesn't matter what he's to look at.
+  if words.read("look at, examine, x") {
+    words.skip_rest()
+    return :ask(:look)
+  }
+
   for question in Question.all {
     if words.read(question.aliases) { return :ask(question) }
   }

@@ -10,6 +10,7 @@ fn in_alley(line: Str) -> Command {
 
 test in_street {
   "  "                        => :nothing
+  "examine the bench"         => :ask(:look)
   "LOOK"                      => :ask(:look)
   "Go to the butcher's."      => :act(:go(:butchers))
   "post office"               => :act(:go(:office))

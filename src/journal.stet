@@ -2,7 +2,7 @@
 import ./memory { Lesson, Memory }
 import ./names { Dog, Place }
 import ./page { Page, capitalized, series }
-import ./situation { describe }
+import ./situation { Condition, describe }
 import ./village/village
 
 pub fn notes(edit page: Page, memory: Memory) {
@@ -19,13 +19,22 @@ pub fn notes(edit page: Page, memory: Memory) {
     here = lessons.filter(lesson => lesson.rule.place == place)
     if here.is_empty() { continue }
     page.say("{capitalized(place.preposition)} {place.title}:")
-    for lesson in here { page.item(note(lesson)) }
+    for lesson in here { page.item(note(lesson, memory)) }
   }
 }
 
-fn note(lesson: Lesson) -> Text {
+// It would spoil a puzzle to write "with the sheep in" before he has ever let them out.
+fn is_spoiler(condition: Condition, memory: Memory) -> Bool {
+  :not_so(fact) = condition else return false
+  not memory.lessons.any(
+    lesson => lesson.rule.outcome is :goes_on(change) and change.sets.has(fact)
+  )
+}
+
+fn note(lesson: Lesson, memory: Memory) -> Text {
   rule = lesson.rule
-  circumstances = if rule.when.is_empty() { "" } else { ", {describe(rule.when)}" }
+  when = rule.when.filter(condition => not is_spoiler(condition, memory))
+  circumstances = if when.is_empty() { "" } else { ", {describe(when)}" }
   outcome = match rule.outcome {
     :goes_on(change) if rule.recap.is_empty() => change.minutes.with_noun("minute")
     :goes_on(change) => "{rule.recap}, {change.minutes.with_noun("minute")}"

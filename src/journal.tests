@@ -1,4 +1,4 @@
-import ./playing { game_after, to_green }
+import ./playing { game_after, to_church, to_green }
 
 fn after_two_mornings() -> Memory { game_after([:go(:street), :go(:green)] + to_green).memory }
 
@@ -35,4 +35,10 @@ test "the map stops one step beyond where he has been" {
     "  The High Street: the post office, the butcher's*, the green",
     "  The green: the High Street, the alley*, the garden*, Mill Lane*",
   ]
+}
+
+test "the notes don't give away the sheep" {
+  var page = Page.new()
+  notes(edit page, game_after(to_green + to_church).memory)
+  expect page.lines.any(line => line.contains("give Salt a biscuit, with Salt unfed:"))
 }

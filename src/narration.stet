@@ -43,7 +43,8 @@ pub fn scene(edit page: Page, now: Situation) {
 }
 
 pub fn ways(now: Situation) -> Text {
-  "Ways lead to {series(village.exits(now.place).map(place => "{place.title}"))}."
+  exits = village.exits(now.place).map(place => "{place.title}")
+  "He can head for {series(exits, " or ")}."
 }
 
 pub fn status(game: Game) -> Text {
@@ -59,15 +60,12 @@ pub fn turn(edit page: Page, turn: Turn, game: Game) {
       page.gap()
       scene(edit page, now)
     }
-    :standing(now) => for sight in scenery.in_view(now) {
-      if sight.is_in_view(turn.before) { continue }
-      page.say(
-        if turn.lesson.rule.action == :wait {
-          "{clock(now.minute)}. {sight.text}"
-        } else {
-          sight.text
-        }
-      )
+    :standing(now) => {
+      // The story has told what he changed. This is what the clock changed meanwhile.
+      earlier = Situation { ..now, minute: turn.before.minute }
+      for sight in scenery.in_view(now) {
+        if not sight.is_in_view(earlier) { page.say("{clock(now.minute)}. {sight.text}") }
+      }
     }
     :cornered(dog) => {
       cornering(edit page, dog, game.memory)
@@ -79,7 +77,6 @@ pub fn turn(edit page: Page, turn: Turn, game: Game) {
 }
 
 const wakings: List<Text> = [
-  "The light goes odd. It is eight o'clock on Tuesday, and he has three biscuits.",
   "Eight o'clock. Tuesday. Three biscuits. He is beginning to see a pattern.",
   "Eight o'clock. His trousers are whole again, which is something.",
   "Eight o'clock. He says 'Tuesday' before he has looked at the calendar.",
@@ -103,5 +100,27 @@ fn cornering(edit page: Page, dog: Dog, memory: Memory) {
     "*** Cornered by {dog.title} the {dog.breed} ({memory.cornered_by.size} of the 11 dogs so far) ***"
   )
   page.gap()
-  page.say(wakings[(memory.morning - 2) % wakings.size])
+  if memory.morning > 2 {
+    page.say(wakings[(memory.morning - 3) % wakings.size])
+    return
+  }
+
+  page.say("""
+    The light goes odd. It is eight o'clock on Tuesday, and he has three biscuits. Nobody else has
+    noticed, but Norris remembers everything. (To skip what he has done before, name a situation:
+    "get to the High Street".)
+    """)
+}
+
+pub fn ending(edit page: Page, memory: Memory) {
+  page.gap()
+  page.say("*** Delivered, on morning {memory.morning} ***")
+  spared = Dog.all.filter(dog => not memory.cornered_by.has(dog)).map(dog => "{dog.title}")
+  page.say(
+    if spared.is_empty() {
+      "All eleven dogs have cornered him. Tomorrow is Wednesday, and none of them will know it."
+    } else {
+      "He was never cornered by {series(spared, " or ")}. But there's always Wednesday."
+    }
+  )
 }

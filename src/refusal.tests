@@ -19,7 +19,7 @@ test on_green {
 }
 
 test "a faraway place gets a list of the near ones" {
-  expect on_green(:go(:church)).contains("the High Street, the alley, the garden and Mill Lane")
+  expect on_green(:go(:church)).contains("the High Street, the alley, the garden or Mill Lane")
 }
 
 test "whatever is refused has a reason" (now: Situation, action: Action) {

@@ -21,6 +21,7 @@ pub type Session {
 
   // What the latest shortcut really did.
   last_steps: List<Action> = [],
+  shortcuts_taken: Int = 0,
 }
 
 pub fn Session.new() -> Session { Session { game: Game.new() } }
@@ -75,8 +76,7 @@ fn Session.act(edit self, edit page: Page, action: Action) {
 
   narration.turn(edit page, turn, @game)
   if turn.end == :won {
-    page.gap()
-    page.say("*** Delivered, on morning {@game.memory.morning} ***")
+    narration.ending(edit page, @game.memory)
     @is_over = true
   }
 }
@@ -105,7 +105,8 @@ fn Session.skip_to(edit self, edit page: Page, goal: [Condition]) {
 
   journey = shortcut.follow(edit @game, route)
   @last_steps = journey.turns.map(turn => turn.lesson.rule.action)
-  summary.tell(edit page, journey, goal, @game)
+  summary.tell(edit page, journey, goal, @game, mood: @shortcuts_taken)
+  @shortcuts_taken += 1
 }
 
 fn Session.answer(self, edit page: Page, question: Question) {

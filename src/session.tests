@@ -91,3 +91,9 @@ test "he points out a walk that he has only made the other way, but won't take i
   _ = session.type("get the sausage and the lavender")
   expect session.game.now.is_so(:has_sausage) and session.game.now.is_so(:has_lavender)
 }
+
+test "a wait tells what changes meanwhile" {
+  var session = Session.new()
+  reply = session.type("{to_green}; wait until 8:45")
+  expect reply.contains("8:28. Rocket") and reply.contains("8:40. The greyhound has been led home")
+}

@@ -103,6 +103,10 @@ pub fn describe(conditions: [Condition]) -> Text {
       phrases.push(
         if first == last { "at {clock(last)}" } else { "from {clock(first)} to {clock(last)}" }
       )
+    } else if is_with(condition)
+        and conditions.get(at - 1) is some(previous)
+        and is_with(previous) {
+      phrases.push("and {condition.phrase().trim_prefix("with ")}")
     } else {
       phrases.push(condition.phrase())
     }
@@ -110,3 +114,5 @@ pub fn describe(conditions: [Condition]) -> Text {
 
   phrases.join(" ")
 }
+
+fn is_with(condition: Condition) -> Bool { condition.phrase().starts_with("with ") }

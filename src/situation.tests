@@ -31,5 +31,6 @@ test "both ends of a span of time are in it" {
 test describe {
   [:at(:green), :by(540), :biscuits(2)]  => "on the green by 9:00 with 2 biscuits"
   [:from(500), :by(504), :so(:has_ball)] => "from 8:20 to 8:24 with the ball"
+  [:so(:has_ball), :biscuits(1)]         => "with the ball and 1 biscuit"
   [:from(500), :by(500)]                 => "at 8:20"
 }

@@ -5,14 +5,14 @@ import ./page { Page, series }
 import ./shortcut { Journey }
 import ./situation { Condition, clock, describe }
 
-// `game` is as the journey left it. The journey has at least one turn.
-pub fn tell(edit page: Page, journey: Journey, goal: [Condition], game: Game) {
+// `game` is as the journey left it. The journey has at least one turn. `mood` picks his turns of
+// phrase.
+pub fn tell(edit page: Page, journey: Journey, goal: [Condition], game: Game, mood: Int) {
   last = journey.turns[journey.turns.size - 1]
 
   // A step that went as it never has before isn't old news, so it's told in full.
   is_last_new = last.lesson.times == 1
   familiar = journey.turns[..journey.turns.size - if is_last_new { 1 } else { 0 }]
-  mood = game.memory.morning + journey.turns.size
   if not familiar.is_empty() {
     page.say("Norris {sighs[mood % sighs.size]}, and {sources(familiar)}.")
     page.gap()
@@ -60,7 +60,7 @@ const grumbles: List<Text> = [
 fn sources(turns: [Turn]) -> Text {
   mornings = Set.of(turns.map(turn => turn.lesson.first_morning)).keys().sorted()
   numbers = series(mornings.map(morning => "{morning}"))
-  if mornings.size == 1 { "goes by morning {numbers}" } else { "splices mornings {numbers}" }
+  if mornings.size == 1 { "falls back on morning {numbers}" } else { "splices mornings {numbers}" }
 }
 
 const gaits: List<Text> = ["trudged", "plodded", "tramped", "traipsed", "slogged"]

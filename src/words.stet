@@ -22,6 +22,8 @@ pub fn Words.new(line: Str) -> Words {
 
 pub fn Words.is_done(self) -> Bool { @at == @words.size }
 
+pub fn Words.skip_rest(edit self) { @at = @words.size }
+
 // For when the next word fits nowhere.
 pub fn Words.puzzled(self) -> Puzzled {
   word = @words.get(@at)

@@ -26,8 +26,8 @@ fn garden() -> List<Rule> {
       outcome: :goes_on(Change { minutes: 3, sets: [:has_lavender], clears: [:has_letter] }),
       story: """
         Miss Pym has the door open before the letter lands. She is just off to do the church
-        flowers, he looks peaky, and he must have some lavender. It makes his eyes water. For
-        the first time in years he can't smell the mailbag.
+        flowers, he looks peaky, and he must have some lavender. It makes his eyes water. He
+        could have a kipper in the bag now, and nobody would know.
         """,
       recap: "traded Miss Pym her letter for some lavender",
     },

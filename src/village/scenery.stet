@@ -63,6 +63,9 @@ fn town() -> List<Sight> {
       Rocket the greyhound is a streak between here and Mill Lane. 'Twelve minutes!' shouts a boy
       with a stopwatch. 'Eight twenty-eight till twenty to, unless he sees a ball!'
       """),
+    view(:green, [:from(eight + 40), :not_so(:rocket_gone)], """
+      The greyhound has been led home in a blanket, and the way to Mill Lane is clear.
+      """),
   ]
 }
 
