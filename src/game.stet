@@ -1,5 +1,5 @@
 // The time loop. `Game.act` is the only way that anything happens, whether it's typed or skipped.
-import ./memory { Lesson, Memory }
+import ./memory { Lesson, Memory, keeps_all }
 import ./names { Dog }
 import ./rule { Action, Rule, Sight, dogs_in_view }
 import ./situation { Situation, dawn }
@@ -14,6 +14,8 @@ pub type End = standing(Situation) | cornered(Dog) | won
 pub data Turn { before: Situation, lesson: Lesson, end: End, new_sights: List<Sight> }
 
 pub fn Game.new() -> Game {
+  claim result.now == dawn() and result.memory.lessons.is_empty()
+
   var game = Game { now: dawn(), memory: Memory.new() }
   _ = game.look_around()
   game
@@ -21,6 +23,28 @@ pub fn Game.new() -> Game {
 
 // Returns none if the action can't be done.
 pub fn Game.act(edit self, action: Action) -> Turn? {
+  // What happens depends on the situation and the action, and not on what he remembers.
+  claim match village.rule_for(old @now, action) {
+    none => result is none and self == old self
+    some(rule) => result is some(turn) and turn.end == end_of(rule, old @now)
+  }
+
+  // Being cornered, and nothing else, starts a new morning, which is exactly like the first.
+  claim if result is some(turn) {
+    match turn.end {
+      :cornered(_) => @now == dawn() and @memory.morning == old @memory.morning + 1
+      :standing(next) =>
+        @now == next and next.minute > old @now.minute and @memory.morning == old @memory.morning
+      :won => @now == old @now and @memory.morning == old @memory.morning
+    }
+  }
+
+  // He forgets nothing, and the only lesson that he can gain is the one that he has just lived.
+  claim keeps_all(old @memory, @memory)
+  claim every i in (old @memory.lessons.size)..@memory.lessons.size {
+    village.rule_for(old @now, action) is some(rule) and @memory.lessons[i].rule == rule
+  }
+
   before = @now
   rule = try village.rule_for(before, action)
   lesson = @memory.learn(rule, dogs_in_view(scenery.sights, before))

@@ -21,6 +21,14 @@ pub type Memory {
   pub readonly places: List<Place>,
   pub readonly cornered_by: List<Dog>,
 }
+  claim every method { keeps_all(old self, self) }
+
+// He has forgotten no lesson and no sight.
+pub spec fn keeps_all(was: Memory, now: Memory) -> Bool {
+  was.lessons.size <= now.lessons.size
+    and every i in 0..was.lessons.size { now.lessons[i].rule == was.lessons[i].rule }
+    and every sight in was.sights { now.sights.has(sight) }
+}
 
 pub fn Memory.new() -> Memory {
   Memory { morning: 1, lessons: [], sights: [], places: [], cornered_by: [] }
@@ -58,6 +66,16 @@ pub data Foresight { rank: Int, next: Situation }
 // Returns none unless he has done this here before, in circumstances that fit and in front of these
 // dogs, and it didn't end the morning.
 pub fn Memory.foresee(self, now: Situation, action: Action) -> Foresight? {
+  claim if result is some(step) {
+    any lesson in @lessons {
+      lesson.rule.rank == step.rank
+        and lesson.rule.place == now.place
+        and lesson.rule.action == action
+        and now.meets_all(lesson.rule.when)
+        and lesson.rule.outcome is :goes_on(_)
+    }
+  }
+
   lesson = try @recall(now, action)
   :goes_on(change) = lesson.rule.outcome else return none
   if not dogs_in_view(@sights, now).all(dog => lesson.witnesses.has(dog)) { return none }
@@ -66,6 +84,8 @@ pub fn Memory.foresee(self, now: Situation, action: Action) -> Foresight? {
 
 // If several lessons fit, an exception outranks the habit that it's an exception to.
 fn Memory.recall(self, now: Situation, action: Action) -> read Lesson? {
+  claim if result is some(lesson) { @lessons.has(lesson) and lesson.rule.fits(now, action) }
+
   var best: Int? = none
   for at, lesson in @lessons {
     if not lesson.rule.fits(now, action) { continue }
