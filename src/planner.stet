@@ -26,7 +26,8 @@ pub fn Reach.new(memory: Memory, start: Situation) -> Reach {
         effort = so_far + effort_of(action)
         match ways.get(next)?.effort {
           none => due[next.minute - eight].push(next)
-          some(other) => if other <= effort { continue }
+          // He puts off waiting, so that a surprise finds him with time in hand.
+          some(other) => if other < effort or (other == effort and action != :wait) { continue }
         }
 
         ways[next] = Way { effort, last: Link { from: now, action } }

@@ -36,6 +36,11 @@ test "he kills time by waiting if he ever has, and by pacing if he hasn't" {
   expect route_after(paced + [:feed(:pickle), :wait], goal) == [Action.go(:street)] + waits(4)
 }
 
+test "he waits as late as he can" {
+  life = [Action.wait] + to_green + [:wait]
+  expect route_after(life, [:at(:green), :from(eight + 9)]) == to_green + waits(3)
+}
+
 // Tries every action from every situation, in no particular order.
 fn all_foreseen(memory: Memory, now: Situation, edit found: Set<Situation>) {
   if not found.add(now) { return }
