@@ -97,3 +97,25 @@ test "a wait tells what changes meanwhile" {
   reply = session.type("{to_green}; wait until 8:45")
   expect reply.contains("8:28. Rocket") and reply.contains("8:40. The greyhound has been led home")
 }
+
+const vocabulary = """
+  get;get to;go;take;give;open;shut;pat;feed;throw;wait;until;again;steps;notes;dogs;map;bag;look;
+  whistle;with;without;and;by;at;after;to;past;half;nine;8:20;2;0;biscuit;gate;garden gate;ball;
+  letter;sausage;lavender;street;green;garden;lane;church;Pickle;Duchess;fed;penned;é
+  """
+
+test "any jumble of words gets a reply that fits the screen" (lines: List<[u8; 4]>) {
+  words = vocabulary.split(';').list()
+  var session = Session.new()
+  _ = session.type("{to_green}; open gate; garden; post letter; green")
+  for picks in lines {
+    line = picks[..1 + picks[0] / 64].map(pick => words[Int(pick) % words.size].trim()).join(" ")
+    reply = session.reply(line).lines
+    expect not reply.is_empty() and reply.all(row => row.char_count() <= 78)
+  }
+}
+
+test "any text at all gets a reply that's safe to print" (line: Text) {
+  var session = Session.new()
+  expect session.reply(line).lines.all(row => not row.has_controls())
+}

@@ -1,11 +1,23 @@
 #!/bin/sh
-# Plays the built program, $PROGRAM, and wins.
+# Plays the built program, $PROGRAM, as a player might, and then as nobody would.
 set -e
+walkthrough="$(dirname "$0")/walkthrough.txt"
 
-tr ',' '\n' <<'MOVES' | "$PROGRAM" > out
-street, feed Pickle, green, open gate, garden, post letter, feed Duchess, take ball, green
-shut gate, street, wait until 8:20, butcher's, take sausage, alley, open gate, feed Tiny
-shut gate, green, wait until 8:40, lane, farm, open gate, towpath, throw ball, churchyard
-church, give Vesper the sausage
-MOVES
-grep -q 'Delivered, on morning 1' out
+# Every dog corners him, a splice goes wrong, and the next one gets the sausage to the church.
+"$PROGRAM" < "$walkthrough" > out
+tr '\n' ' ' < out > prose
+grep -q 'same as ever, and....  Pepper looks at the sausage' prose
+grep -q 'So here I am, at the church by 9:00 with the sausage' prose
+grep -q 'Delivered, on morning 16 ... All eleven dogs have cornered him' prose
+awk 'length > 78 { print "too wide: " $0; exit 1 }' out
+
+# With that memory, a very long request, a very long word and very many mornings.
+{
+  grep -v 'give Vesper' "$walkthrough"
+  echo whistle
+  awk 'BEGIN { printf "get to the lane"; for (i = 0; i < 50000; i++) printf " with the ball"; print "" }'
+  awk 'BEGIN { for (i = 0; i < 1000000; i++) printf "x"; print "" }'
+  awk 'BEGIN { for (i = 0; i < 50000; i++) print "whistle" }'
+  echo 'get to the church by nine with the sausage'
+} | "$PROGRAM" | tail -2 > out
+grep -q 'Morning 50017, 8:57, the church' out
