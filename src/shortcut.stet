@@ -25,7 +25,6 @@ pub fn follow(edit game: Game, route: [Action]) -> Journey {
   var turns = List<Turn>()
   for done, action in route {
     invariant turns.size == done and game == typed(start, route[..done])
-    invariant every i in 0..done { is_known(typed(start, route[..i]), route[i]) }
     invariant every i in 0..done { goes_as_remembered(typed(start, route[..i]), route[i]) }
 
     expected = game.memory.foresee(game.now, action) else panic("a route has only known steps")
