@@ -23,3 +23,25 @@
 6. If his experience holds a way to what I asked for, he finds it. If it doesn't, asking costs
    nothing.
 7. The morning can be won, and each of the eleven dogs can corner him.
+
+## Other rules
+
+- A step may end at 9:00. If it would end later, Vesper corners him, wherever he is. Handing over
+  the sausage takes no time.
+- An action that can't be done, a question and a line that isn't understood take no time.
+- Living through a step teaches him all of its circumstances at once, such as both ends of Major's
+  breakfast.
+- Waiting has to be experienced in each place, and a walk in each direction. Steps from earlier in
+  the same morning count.
+- A shortcut starts from where he stands, and never gives up the morning on purpose.
+- He takes the route that ends soonest, even if it spends a biscuit or the ball, unless he's asked
+  to keep them. Of equally quick routes, he takes the one that gives least away, and then the one
+  with the fewest steps other than waits. He puts off waiting.
+- He leaves out any step that he has seen no need for, such as shutting a gate behind him.
+- In a request, "by" and "from" include the minute named, "before" and "after" don't, and "at" is
+  exact. "Two biscuits" means at least two. A word that he doesn't know refuses the whole request.
+- "Go to" a place is a single step, and "get to" is a shortcut. "Get" a thing is a single step only
+  where the sausage or the ball is kept.
+- A typed wait runs its full length, whatever he sees, unless he's cornered.
+- The program prints only whole lines, of at most 78 characters, so there's no prompt. A blank line
+  ends each reply. It exits with 0 on a win, on "quit" and at the end of its input.
