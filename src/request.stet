@@ -48,8 +48,7 @@ fn read_where_or_when(edit words: Words) -> List<Condition>? {
   if words.read("after") { return [:from(read_time(edit words) + 1)] }
 
   // "The garden" is a place, but "the garden gate" isn't.
-  var ahead = copy words
-  if ahead.read_gate() is not none { return none }
+  if words.is_at_gate() { return none }
 
   has_preposition = words.read("to, back to, at, in, into, on")
   if words.read_place() is some(place) { return [:at(place)] }

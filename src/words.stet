@@ -70,6 +70,14 @@ pub fn Words.read_gate(edit self) -> Gate? {
   none
 }
 
+// Looks ahead without moving on.
+pub fn Words.is_at_gate(edit self) -> Bool {
+  start = @at
+  is_gate = @read_gate() is not none
+  @at = start
+  is_gate
+}
+
 pub fn Words.read_thing(edit self) -> Thing? {
   for thing in Thing.all {
     if @read(thing.aliases) { return thing }
