@@ -26,8 +26,8 @@
 
 ## Other rules
 
-- A step may end at 9:00. If it would end later, Vesper corners him, wherever he is. Handing over
-  the sausage takes no time.
+- A step may end at 9:00. If it ends later, he remembers it, but Vesper then corners him, wherever
+  he is. Handing over the sausage takes no time.
 - An action that can't be done, a question and a line that isn't understood take no time.
 - Living through a step teaches him all of its circumstances at once, such as both ends of Major's
   breakfast.

@@ -43,7 +43,7 @@ test/walkthrough.txt is a whole game, and so a spoiler.
 - A shortcut halts at the first step that goes otherwise than he foresaw or shows him a new sight,
   and at no other.
 - He only foresees a step if he remembers doing that thing in that place, under circumstances that
-  hold now, without being cornered. The only step that he can come to remember is one that he has
+  hold now, and no dog stopping him. The only step that he can come to remember is one that he has
   just taken. That each step of a shortcut is foreseen is checked just before he takes it.
 - What an action does depends on the situation, and never on his memory.
 - Being cornered, and nothing else, starts a new morning, and it starts exactly as the first did.

@@ -52,6 +52,7 @@ pub fn Game.act(edit self, action: Action) -> Turn? {
   match end {
     :standing(next) => @now = next
     :cornered(dog) => {
+      if rule.destination() is some(place) { _ = @memory.notice(place, []) }
       @memory.wake_again(dog)
       @now = dawn()
     }
@@ -61,7 +62,7 @@ pub fn Game.act(edit self, action: Action) -> Turn? {
   Turn { before, lesson, end, new_sights: @look_around() }
 }
 
-// After nine, Vesper comes to look for his post.
+// A step that runs past nine is finished, and so remembered, and then Vesper comes for his post.
 fn end_of(rule: Rule, now: Situation) -> End {
   match rule.outcome {
     :goes_on(change) => if now.after(change) is some(next) {

@@ -68,6 +68,10 @@ pub fn turn(edit page: Page, turn: Turn, game: Game) {
       }
     }
     :cornered(dog) => {
+      if turn.lesson.rule.destination() is some(place) {
+        page.say("He gets as far as {place.title}.")
+      }
+
       cornering(edit page, dog, game.memory)
       page.gap()
       scene(edit page, game.now)

@@ -57,6 +57,11 @@ pub fn Rule.fits(self, now: Situation, action: Action) -> Bool {
     and (@outcome is not :goes_on(change) or now.can_afford(change))
 }
 
+// Where it takes him, if anywhere.
+pub fn Rule.destination(self) -> Place? {
+  if @outcome is :goes_on(change) { change.to } else { none }
+}
+
 // Something to be seen at a place, whenever its conditions hold.
 pub data Sight {
   place: Place,

@@ -119,3 +119,11 @@ test "any text at all gets a reply that's safe to print" (line: Text) {
   var session = Session.new()
   expect session.reply(line).lines.all(row => not row.has_controls())
 }
+
+test "a walk that runs past nine is finished before Vesper comes, and so can be reused" {
+  var session = Session.new()
+  expect session.type("wait until 8:59; street")
+    .starts_with("He gets as far as the High Street. But nine")
+  expect session.game.now == dawn() and session.game.memory.places.has(:street)
+  expect session.type("get to the street").contains("hang on.' Pickle")
+}
