@@ -23,11 +23,21 @@ pub type Memory {
 }
   claim every method { keeps_all(old self, self) }
 
-// He has forgotten no lesson and no sight.
+// He has forgotten nothing: no lesson, sight or place, and no dog that has cornered him.
 pub spec fn keeps_all(was: Memory, now: Memory) -> Bool {
-  was.lessons.size <= now.lessons.size
-    and every i in 0..was.lessons.size { now.lessons[i].rule == was.lessons[i].rule }
+  was.morning <= now.morning
+    and was.lessons.size <= now.lessons.size
+    and every i in 0..was.lessons.size { keeps_lesson(was.lessons[i], now.lessons[i]) }
     and every sight in was.sights { now.sights.has(sight) }
+    and every place in was.places { now.places.has(place) }
+    and every dog in was.cornered_by { now.cornered_by.has(dog) }
+}
+
+spec fn keeps_lesson(was: Lesson, now: Lesson) -> Bool {
+  now.rule == was.rule
+    and now.first_morning == was.first_morning
+    and now.times >= was.times
+    and every dog in was.witnesses { now.witnesses.has(dog) }
 }
 
 pub fn Memory.new() -> Memory {

@@ -53,6 +53,13 @@ test "a step doesn't carry over to a dog that he hasn't done it in front of" {
   expect memory.dares(with_sausage())
 }
 
+test "doing a step again without a dog there doesn't make him forget that dog" {
+  var memory = Memory.new()
+  _ = memory.learn(stroll, [:rocket])
+  _ = memory.learn(stroll, [])
+  expect memory.learn(stroll, [:fly, :rocket]).witnesses == [Dog.rocket, :fly]
+}
+
 test "he foresees nothing past nine" {
   var memory = Memory.new()
   _ = memory.learn(stroll, [])
