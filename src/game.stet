@@ -1,12 +1,19 @@
 // The time loop. `Game.act` is the only way that anything happens, whether it's typed or skipped.
-import ./memory { Lesson, Memory, keeps_all }
-import ./names { Dog }
-import ./rule { Action, Rule, Sight, dogs_in_view }
+import ./memory { Lesson, Memory, has_lived, has_witness, keeps_all }
+import ./names { Dog, Place }
+import ./rule { Action, Rule, Sight }
 import ./situation { Situation, dawn }
-import ./village/scenery
+import ./village/scenery { can_see, can_see_dog }
 import ./village/village
 
 pub type Game { pub readonly now: Situation, pub readonly memory: Memory }
+  // All that he remembers is true of the village.
+  claim every lesson in @memory.lessons { village.rules.has(lesson.rule) }
+  claim every sight in @memory.sights { scenery.sights.has(sight) }
+
+  // He has taken in where he stands.
+  claim @memory.places.has(@now.place)
+  claim every sight in scenery.sights { not can_see(@now, sight) or @memory.sights.has(sight) }
 
 pub type End = standing(Situation) | cornered(Dog) | won
 
@@ -15,10 +22,11 @@ pub data Turn { before: Situation, lesson: Lesson, end: End, new_sights: List<Si
 
 pub fn Game.new() -> Game {
   claim result.now == dawn() and result.memory.lessons.is_empty()
+  claim every sight in result.memory.sights { can_see(dawn(), sight) }
 
-  var game = Game { now: dawn(), memory: Memory.new() }
-  _ = game.look_around()
-  game
+  var memory = Memory.new()
+  _ = look_around(edit memory, dawn())
+  Game { now: dawn(), memory }
 }
 
 // Returns none if the action can't be done.
@@ -45,9 +53,59 @@ pub fn Game.act(edit self, action: Action) -> Turn? {
     village.rule_for(old @now, action) is some(rule) and @memory.lessons[i].rule == rule
   }
 
+  // He records that step, and as its witnesses just the dogs that were in view when he took it.
+  claim if result is some(turn) {
+    turn.before == old @now and village.rule_for(old @now, action) == turn.lesson.rule
+  }
+
+  claim if result is some(turn) {
+    every rule: Rule {
+      has_lived(@memory.lessons, rule)
+        == (has_lived(old @memory.lessons, rule) or rule == turn.lesson.rule)
+    }
+  }
+
+  claim if result is some(turn) {
+    every rule: Rule, dog: Dog {
+      has_witness(@memory.lessons, rule, dog)
+        == (has_witness(old @memory.lessons, rule, dog)
+          or (rule == turn.lesson.rule and can_see_dog(old @now, dog)))
+    }
+  }
+
+  // He records just the sights that are in view afterwards, and reports those that are new to him.
+  claim if result is some(turn) {
+    every sight: Sight {
+      @memory.sights.has(sight) == ((old @memory).sights.has(sight) or can_see(@now, sight))
+        and turn.new_sights.has(sight)
+          == (can_see(@now, sight) and not (old @memory).sights.has(sight))
+    }
+  }
+
+  // He records just the place that he got to, and the dog that cornered him.
+  claim if result is some(turn) {
+    every place: Place {
+      @memory.places.has(place)
+        == ((old @memory).places.has(place)
+          or place == @now.place
+          or turn.lesson.rule.destination() == place)
+    }
+  }
+
+  claim if result is some(turn) {
+    every dog: Dog {
+      @memory.cornered_by.has(dog)
+        == ((old @memory).cornered_by.has(dog) or turn.end == :cornered(dog))
+    }
+  }
+
   before = @now
   rule = try village.rule_for(before, action)
-  lesson = @memory.learn(rule, dogs_in_view(scenery.sights, before))
+  prove every known in @memory.lessons { known.rule.rank != rule.rank or known.rule == rule } by {
+    village.rank_names_one_rule(known.rule, rule)
+  }
+
+  lesson = @memory.learn(rule, scenery.dogs_in_view(before))
   end = end_of(rule, before)
   match end {
     :standing(next) => @now = next
@@ -59,11 +117,16 @@ pub fn Game.act(edit self, action: Action) -> Turn? {
     :won => {}
   }
 
-  Turn { before, lesson, end, new_sights: @look_around() }
+  Turn { before, lesson, end, new_sights: look_around(edit @memory, @now) }
 }
 
 // A step that runs past nine is finished, and so remembered, and then Vesper comes for his post.
 fn end_of(rule: Rule, now: Situation) -> End {
+  claim if result is :standing(next) { next.minute > now.minute }
+  claim if rule.destination() is some(place) {
+    result == :cornered(:vesper) or (result is :standing(next) and next.place == place)
+  }
+
   match rule.outcome {
     :goes_on(change) => if now.after(change) is some(next) {
       :standing(next)
@@ -75,4 +138,15 @@ fn end_of(rule: Rule, now: Situation) -> End {
   }
 }
 
-fn Game.look_around(edit self) -> List<Sight> { @memory.notice(@now.place, scenery.in_view(@now)) }
+fn look_around(edit memory: Memory, now: Situation) -> List<Sight> {
+  claim every sight: Sight {
+    memory.sights.has(sight) == ((old memory.sights).has(sight) or can_see(now, sight))
+      and result.has(sight) == (can_see(now, sight) and not (old memory.sights).has(sight))
+  }
+
+  claim every place: Place {
+    memory.places.has(place) == ((old memory.places).has(place) or place == now.place)
+  }
+
+  memory.notice(now.place, scenery.in_view(now))
+}

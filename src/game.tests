@@ -30,6 +30,11 @@ test "a sight is new only once" {
   expect game.act(:go(:street))?.new_sights.size == 0
 }
 
+test "a step's witnesses are the dogs that saw it begin, and not those that see it end" {
+  var game = game_after(to_green[..2])
+  expect game.act(:go(:green))?.lesson.witnesses == [Dog.pickle, :major]
+}
+
 test "a morning goes the same for a veteran as for a novice" (seed: u32) {
   var rng = random.new(seed), veteran = Game.new(), novice = Game.new()
   for _ in 0..300 {

@@ -23,6 +23,19 @@ pub type Memory {
 }
   claim every method { keeps_all(old self, self) }
 
+  // A rank names just one lesson.
+  claim every j in 0..@lessons.size {
+    every i in 0..j { @lessons[i].rule.rank != @lessons[j].rule.rank }
+  }
+
+pub spec fn has_lived(lessons: [Lesson], rule: Rule) -> Bool {
+  any lesson in lessons { lesson.rule == rule }
+}
+
+pub spec fn has_witness(lessons: [Lesson], rule: Rule, dog: Dog) -> Bool {
+  any lesson in lessons { lesson.rule == rule and lesson.witnesses.has(dog) }
+}
+
 // He has forgotten nothing: no lesson, sight or place, and no dog that has cornered him.
 pub spec fn keeps_all(was: Memory, now: Memory) -> Bool {
   was.morning <= now.morning
@@ -46,6 +59,22 @@ pub fn Memory.new() -> Memory {
 
 // Returns the lesson as it now stands.
 pub fn Memory.learn(edit self, rule: Rule, witnesses: [Dog]) -> Lesson {
+  // Lessons are told apart by rank.
+  proved require every lesson in @lessons { lesson.rule.rank != rule.rank or lesson.rule == rule }
+
+  // He gains this rule and these witnesses to it, and nothing else.
+  claim result.rule == rule
+  claim every other: Rule {
+    has_lived(@lessons, other) == (has_lived(old @lessons, other) or other == rule)
+  }
+
+  claim every other: Rule, dog: Dog {
+    has_witness(@lessons, other, dog)
+      == (has_witness(old @lessons, other, dog) or (other == rule and witnesses.has(dog)))
+  }
+
+  claim self == Memory { ..old self, lessons: @lessons }
+
   at = @lessons.find_where(lesson => lesson.rule.rank == rule.rank) else @lessons.size
   if at == @lessons.size {
     @lessons.push(Lesson { rule, first_morning: @morning, times: 0, witnesses: [] })
@@ -59,6 +88,20 @@ pub fn Memory.learn(edit self, rule: Rule, witnesses: [Dog]) -> Lesson {
 
 // Returns the sights that are new to him.
 pub fn Memory.notice(edit self, place: Place, in_view: [Sight]) -> List<Sight> {
+  claim every sight: Sight {
+    result.has(sight) == (in_view.has(sight) and not (old @sights).has(sight))
+  }
+
+  claim every sight: Sight {
+    @sights.has(sight) == ((old @sights).has(sight) or in_view.has(sight))
+  }
+
+  claim every other: Place {
+    @places.has(other) == ((old @places).has(other) or other == place)
+  }
+
+  claim self == Memory { ..old self, sights: @sights, places: @places }
+
   new = in_view.filter(sight => not @sights.has(sight))
   @sights.extend(new)
   @places.push_unique(place)
@@ -66,6 +109,13 @@ pub fn Memory.notice(edit self, place: Place, in_view: [Sight]) -> List<Sight> {
 }
 
 pub fn Memory.wake_again(edit self, cornered_by: Dog) {
+  claim every dog: Dog {
+    @cornered_by.has(dog) == ((old @cornered_by).has(dog) or dog == cornered_by)
+  }
+
+  claim @morning == old @morning + 1
+  claim self == Memory { ..old self, morning: @morning, cornered_by: @cornered_by }
+
   @cornered_by.push_unique(cornered_by)
   @morning += 1
 }
@@ -122,6 +172,8 @@ pub fn Memory.supposing(self, guesses: [Rule]) -> Memory {
   var hopeful = self
   first_rank = (@lessons.map(lesson => lesson.rule.rank).max() else 0) + 1
   for index, guess in guesses {
+    invariant every lesson in hopeful.lessons { lesson.rule.rank < first_rank + index }
+
     _ = hopeful.learn(Rule { ..copy guess, rank: first_rank + index }, Dog.all)
   }
 

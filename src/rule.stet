@@ -77,5 +77,9 @@ pub fn Sight.is_in_view(self, now: Situation) -> Bool {
 }
 
 pub fn dogs_in_view(sights: [Sight], now: Situation) -> List<Dog> {
+  claim every dog: Dog {
+    result.has(dog) == any sight in sights { sight.dog == dog and sight.is_in_view(now) }
+  }
+
   sights.filter_map(sight => if sight.is_in_view(now) { sight.dog } else { none })
 }

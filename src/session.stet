@@ -8,7 +8,7 @@ import ./narration
 import ./page { Page, series }
 import ./planner { Reach }
 import ./refusal
-import ./rule { Action, dogs_in_view }
+import ./rule { Action }
 import ./shortcut
 import ./situation { Condition, describe }
 import ./summary
@@ -36,11 +36,7 @@ pub fn Session.opening(self) -> Page {
 pub fn Session.reply(edit self, line: Str) -> Page {
   var page = Page.new()
   now = @game.now
-  context = Context {
-    place: now.place,
-    minute: now.minute,
-    dogs: dogs_in_view(scenery.sights, now),
-  }
+  context = Context { place: now.place, minute: now.minute, dogs: scenery.dogs_in_view(now) }
 
   typed = command.parse(line, context) catch puzzled {
     page.say(puzzled.message)

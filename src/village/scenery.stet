@@ -22,7 +22,28 @@ pub table description(place: Place) -> Str {
 
 pub const sights: List<Sight> = town() + country()
 
-pub fn in_view(now: Situation) -> List<Sight> { sights.filter(sight => sight.is_in_view(now)) }
+// What's in view, said without the helpers that the code uses to find it.
+pub spec fn can_see(now: Situation, sight: Sight) -> Bool {
+  sights.has(sight)
+    and sight.place == now.place
+    and every condition in sight.when { now.meets(condition) }
+}
+
+pub spec fn can_see_dog(now: Situation, dog: Dog) -> Bool {
+  any sight in sights { sight.dog == dog and can_see(now, sight) }
+}
+
+pub fn in_view(now: Situation) -> List<Sight> {
+  claim every sight: Sight { result.has(sight) == can_see(now, sight) }
+
+  sights.filter(sight => sight.is_in_view(now))
+}
+
+pub fn dogs_in_view(now: Situation) -> List<Dog> {
+  claim every dog: Dog { result.has(dog) == can_see_dog(now, dog) }
+
+  rule.dogs_in_view(sights, now)
+}
 
 fn dog(place: Place, dog: Dog, take when: List<Condition>, text: Str) -> Sight {
   Sight { place, dog, when, text }

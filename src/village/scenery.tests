@@ -1,9 +1,9 @@
-import /src/rule { Action, dogs_in_view }
+import /src/rule { Action }
 import /src/situation { dawn }
 import ./village
 
 fn dogs_at(place: Place, minute: Int) -> List<Dog> {
-  dogs_in_view(sights, Situation { ..dawn(), place, minute })
+  dogs_in_view(Situation { ..dawn(), place, minute })
 }
 
 test dogs_at {
@@ -23,12 +23,12 @@ test "every dog can be seen somewhere" {
 }
 
 test "no dog is seen twice at once" (now: Situation) {
-  dogs = dogs_in_view(sights, now)
+  dogs = dogs_in_view(now)
   expect Set.of(dogs).size == dogs.size
 }
 
 test "a dog can only be fed or patted while it's in view" (now: Situation) {
-  dogs = dogs_in_view(sights, now)
+  dogs = dogs_in_view(now)
   for dog in Dog.all {
     for action in [Action.feed(dog), :pat(dog)] {
       expect village.rule_for(now, action) is none or dogs.has(dog)

@@ -12,7 +12,19 @@ pub const rules: List<Rule> =
 pub fn rule_for(now: Situation, action: Action) -> read Rule? {
   from constants
 
+  // Of the rules that fit, the one with the lowest rank decides.
+  claim if result is some(rule) { rules.has(rule) and rule.fits(now, action) }
+  claim every other in rules {
+    if other.fits(now, action) { result is some(rule) and rule.rank <= other.rank }
+  }
+
   rules.first_where(rule => rule.fits(now, action))
+}
+
+pub proof fn rank_names_one_rule(one: Rule, other: Rule) {
+  claim if rules.has(one) and rules.has(other) and one.rank == other.rank { one == other }
+
+  prove every at, rule in rules { rule.rank == at }
 }
 
 // The places that are one step away, dogs and gates permitting.
@@ -21,6 +33,8 @@ pub fn exits(from: Place) -> List<Place> {
 }
 
 fn ranked(take in_order: List<Rule>) -> List<Rule> {
+  claim every at, rule in result { rule.rank == at }
+
   for rank, edit rule in in_order { rule.rank = rank }
   in_order
 }
