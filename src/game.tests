@@ -1,5 +1,7 @@
 import random
+import ./diary { Diary }
 import ./playing { game_after, play, random_action, to_green, waits }
+import ./situation { eight }
 
 test "being cornered puts back everything but his memory" {
   var game = game_after(to_green + [:open(:garden), :go(:garden), :deliver(:letter)])
@@ -44,5 +46,19 @@ test "a morning goes the same for a veteran as for a novice" (seed: u32) {
     expect turn.end == first_time.end and turn.lesson.rule == first_time.lesson.rule
     if turn.end is :cornered(_) { novice = Game.new() }
     expect veteran.now == novice.now
+  }
+}
+
+test "he foresees just what a diary of his mornings would" (seed: u32) {
+  var rng = random.new(seed), diary = Diary.new()
+  for _ in 0..30 {
+    diary.wander(10, edit rng)
+
+    // At another time of the morning, other dogs are about and other lessons fit.
+    for now in [diary.game.now, Situation { ..diary.game.now, minute: eight + rng.below(61) }] {
+      for action in village.rules.filter(rule => rule.place == now.place).map(rule => rule.action) {
+        expect diary.game.memory.foresee(now, action)?.next == diary.expects(now, action)
+      }
+    }
   }
 }

@@ -137,15 +137,44 @@ pub fn Memory.foresee(self, now: Situation, action: Action) -> Foresight? {
     }
   }
 
+  claim result == @expectation(now, action)
+
   lesson = try @recall(now, action)
   :goes_on(change) = lesson.rule.outcome else return none
   if not dogs_in_view(@sights, now).all(dog => lesson.witnesses.has(dog)) { return none }
   Foresight { rank: lesson.rule.rank, next: try now.after(change) }
 }
 
+// Exactly what he foresees, said plainly. The planner's claims are in terms of this.
+pub spec fn Memory.expectation(self, now: Situation, action: Action) -> Foresight? {
+  opaque
+
+  claim if result is some(step) { step.next.minute > now.minute }
+
+  lesson = try @lessons.first_where(lesson => @goes_by(lesson, now, action))
+  :goes_on(change) = lesson.rule.outcome else return none
+  if not @knows_the_dogs(lesson, now) { return none }
+  Foresight { rank: lesson.rule.rank, next: try now.after(change) }
+}
+
+// It fits, and no lesson that fits outranks it.
+pub spec fn Memory.goes_by(self, lesson: Lesson, now: Situation, action: Action) -> Bool {
+  lesson.rule.fits(now, action) and every other in @lessons {
+    if other.rule.fits(now, action) { lesson.rule.rank <= other.rule.rank }
+  }
+}
+
+// He has done it in front of each dog that he expects to be there.
+pub spec fn Memory.knows_the_dogs(self, lesson: Lesson, now: Situation) -> Bool {
+  every sight in @sights {
+    if sight.dog is some(dog) and sight.is_in_view(now) { lesson.witnesses.has(dog) }
+  }
+}
+
 // If several lessons fit, an exception outranks the habit that it's an exception to.
 fn Memory.recall(self, now: Situation, action: Action) -> read Lesson? {
-  claim if result is some(lesson) { @lessons.has(lesson) and lesson.rule.fits(now, action) }
+  claim if result is some(lesson) { @lessons.has(lesson) and @goes_by(lesson, now, action) }
+  claim (result is not none) == any lesson in @lessons { lesson.rule.fits(now, action) }
 
   var best: Int? = none
   for at, lesson in @lessons {

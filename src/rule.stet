@@ -51,6 +51,18 @@ pub data Rule {
 }
 
 pub fn Rule.fits(self, now: Situation, action: Action) -> Bool {
+  // It has to be this place and this action, in all of its circumstances. Nothing else rules it out
+  // but an empty pocket.
+  claim if result {
+    @place == now.place and @action == action and every condition in @when { now.meets(condition) }
+  }
+
+  claim if @place == now.place
+      and @action == action
+      and every condition in @when { now.meets(condition) } {
+    result != (now.biscuits == 0 and @outcome is :goes_on(change) and change.costs_biscuit)
+  }
+
   @place == now.place
     and @action == action
     and now.meets_all(@when)

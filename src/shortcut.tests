@@ -1,11 +1,9 @@
 import random
-import ./names { Fact, Place }
+import ./diary { Diary, random_goal }
 import ./planner { Reach }
 import ./playing { game_after, play, random_action, to_church, to_green, waits }
 import ./rule { Rule, Sight }
 import ./situation { Condition, dawn, eight }
-import ./village/scenery
-import ./village/village
 
 fn ask(edit game: Game, goal: [Condition]) -> Journey? {
   follow(edit game, try Reach(game.memory, game.now).route(goal))
@@ -45,31 +43,11 @@ test "a surprise on the last step is still a surprise" {
   expect game.now.minute == eight + 28
 }
 
-// A plain record of all that has happened, kept apart from the postman's own memory.
-data Diary { game: Game, lived: List<Rule>, seen: List<Sight> }
-
-// Takes a step by hand, and returns whether anything about it was new.
-fn Diary.type(edit self, action: Action) -> Bool {
-  rule = village.rule_for(@game.now, action) else panic("he can't {action.command()}")
-  known = @lived.size + @seen.size
-  _ = @game.act(action)
-  @lived.push_unique(rule)
-  for sight in scenery.in_view(@game.now) { @seen.push_unique(sight) }
-  @lived.size + @seen.size > known
-}
-
-fn random_goal(edit rng: random.Rng) -> List<Condition> {
-  var goal: List<Condition> = [:at(Place.all[rng.below(Place.all.size)])]
-  if rng.below(2) == 0 { goal.push(:so(Fact.all[rng.below(Fact.all.size)])) }
-  if rng.below(3) == 0 { goal.push(:from(eight + rng.below(60))) }
-  goal
-}
-
 test "a shortcut is old steps, typed out, up to the first new thing" (seed: u32) {
   set_time_limit(120s)
-  var rng = random.new(seed), diary = Diary { game: Game.new(), lived: [], seen: [] }
+  var rng = random.new(seed), diary = Diary.new()
   for _ in 0..16 {
-    for _ in 0..rng.below(24) { _ = diary.type(random_action(diary.game, edit rng)) }
+    diary.wander(rng.below(24), edit rng)
     goal = random_goal(edit rng)
     route = Reach(diary.game.memory, diary.game.now).route(goal) else continue
     var skipping = copy diary.game

@@ -69,6 +69,20 @@ pub fn Situation.can_afford(self, change: Change) -> Bool {
 pub fn Situation.after(self, change: Change) -> Situation? {
   require @can_afford(change)
 
+  // It changes what it names, and nothing else.
+  claim (result is none) == (@minute + change.minutes > nine)
+  claim if result is some(next) {
+    next.minute == @minute + change.minutes
+      and next.place == (change.to else @place)
+      and next.biscuits == @biscuits - (if change.costs_biscuit { 1 } else { 0 })
+  }
+
+  claim if result is some(next) {
+    every fact: Fact {
+      next.is_so(fact) == ((@is_so(fact) or change.sets.has(fact)) and not change.clears.has(fact))
+    }
+  }
+
   var next = self
   next.minute = try Minute.of(@minute + change.minutes)
   next.place = change.to else @place

@@ -28,6 +28,25 @@ test "both ends of a span of time are in it" {
   expect Situation { ..dawn(), minute }.meets_all(span) == [500, 501, 502].has(minute)
 }
 
+fn on_green_meets(condition: Condition, biscuits: Biscuits) -> Bool {
+  Situation { ..dawn(), place: :green, biscuits }.meets(condition)
+}
+
+// The claims take `meets` as the meaning of a condition, so only tests check it.
+test on_green_meets {
+  :at(:green), 3          => true
+  :at(:office), 3         => false
+  :so(:has_letter), 3     => true
+  :so(:has_ball), 3       => false
+  :not_so(:has_letter), 3 => false
+  :not_so(:has_ball), 3   => true
+  :biscuits(2), 1         => false
+  :biscuits(2), 2         => true
+  :biscuits(2), 3         => true
+  :no_biscuits, 0         => true
+  :no_biscuits, 1         => false
+}
+
 test describe {
   [:at(:green), :by(540), :biscuits(2)]  => "on the green by 9:00 with 2 biscuits"
   [:from(500), :by(504), :so(:has_ball)] => "from 8:20 to 8:24 with the ball"

@@ -1,0 +1,59 @@
+// A plain record of all that has happened, kept apart from the postman's own memory. It's the model
+// for other modules' tests, so it never reads `game.memory`.
+import random
+import ./game { Game }
+import ./names { Dog, Fact, Place }
+import ./playing { random_action }
+import ./rule { Action, Rule, Sight }
+import ./situation { Condition, Situation, eight }
+import ./village/scenery
+import ./village/village
+
+pub data Diary {
+  game: Game,
+  lived: List<Rule> = [],
+  seen: List<Sight> = [],
+
+  // The rank of a rule, and a dog that was there.
+  watched: Set<(Int, Dog)> = Set(),
+}
+
+pub fn Diary.new() -> Diary { Diary { game: Game.new() } }
+
+// Takes a step by hand, and returns whether anything about it was new.
+pub fn Diary.type(edit self, action: Action) -> Bool {
+  rule = village.rule_for(@game.now, action) else panic("he can't {action.command()}")
+  known = @lived.size + @seen.size
+  for sight in scenery.in_view(@game.now) {
+    if sight.dog is some(dog) { @watched.add((rule.rank, dog)) }
+  }
+
+  _ = @game.act(action)
+  @lived.push_unique(rule)
+  for sight in scenery.in_view(@game.now) { @seen.push_unique(sight) }
+  @lived.size + @seen.size > known
+}
+
+pub fn Diary.wander(edit self, steps: Int, edit rng: random.Rng) {
+  for _ in 0..steps { _ = @type(random_action(@game, edit rng)) }
+}
+
+// Where this would leave him, if it's a step that NOTES.md counts as already experienced.
+pub fn Diary.expects(self, now: Situation, action: Action) -> Situation? {
+  rule = try @lived.filter(rule => rule.fits(now, action)).min_by(rule => rule.rank)
+  :goes_on(change) = rule.outcome else return none
+  for sight in @seen {
+    if sight.is_in_view(now) and sight.dog is some(dog) and not @watched.has((rule.rank, dog)) {
+      return none
+    }
+  }
+
+  now.after(change)
+}
+
+pub fn random_goal(edit rng: random.Rng) -> List<Condition> {
+  var goal: List<Condition> = [:at(Place.all[rng.below(Place.all.size)])]
+  if rng.below(2) == 0 { goal.push(:so(Fact.all[rng.below(Fact.all.size)])) }
+  if rng.below(3) == 0 { goal.push(:from(eight + rng.below(60))) }
+  goal
+}
