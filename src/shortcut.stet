@@ -1,7 +1,12 @@
 // Takes a planned route for real, one ordinary step at a time.
+part proofs/shortcut
+
 import ./game { Game, Turn }
-import ./memory { Foresight }
+import ./memory { Foresight, has_lived }
+import ./names { Dog }
 import ./rule { Action }
+import ./village/scenery { can_see, can_see_dog }
+import ./village/village
 
 // The turns that were taken. If there was a surprise, it came in the last of them.
 pub data Journey { turns: List<Turn>, is_surprised: Bool }
@@ -21,12 +26,28 @@ pub fn follow(edit game: Game, route: [Action]) -> Journey {
       == (i < result.turns.size - 1 or not result.is_surprised)
   }
 
+  // Put another way, it halts at the first step that teaches him something, and at no other. He
+  // forgets nothing, so the same thing can't halt him twice.
+  claim every i in 0..result.turns.size {
+    is_news(typed(old game, route[..i]), route[i])
+      == (i == result.turns.size - 1 and result.is_surprised)
+  }
+
+  // Each was a step that he had taken before, in front of every dog that was really there.
+  claim every i in 0..result.turns.size { is_old_hat(typed(old game, route[..i]), route[i]) }
+
   spec start = game
   var turns = List<Turn>()
   for done, action in route {
     invariant turns.size == done and game == typed(start, route[..done])
     invariant every i in 0..done { goes_as_remembered(typed(start, route[..i]), route[i]) }
+    invariant every i in 0..done {
+      is_old_hat(typed(start, route[..i]), route[i])
+        and not is_news(typed(start, route[..i]), route[i])
+    }
 
+    proof only_news_surprises(game, action)
+    proof foreseen_is_old_hat(game, action)
     expected = game.memory.foresee(game.now, action) else panic("a route has only known steps")
     turn = game.act(action) else panic("a step that he foresees is never refused")
     is_surprised = is_surprise(expected, turn)
@@ -64,4 +85,22 @@ spec fn goes_as_remembered(game: Game, action: Action) -> Bool {
     and turn.lesson.rule.rank == expected.rank
     and turn.end == :standing(expected.next)
     and turn.new_sights.is_empty()
+}
+
+// He has lived through a rule that fits this step and leaves him standing, with these dogs
+// watching.
+spec fn is_old_hat(game: Game, action: Action) -> Bool {
+  any lesson in game.memory.lessons {
+    lesson.rule.fits(game.now, action)
+      and lesson.rule.outcome is :goes_on(_)
+      and every dog: Dog { not can_see_dog(game.now, dog) or lesson.witnesses.has(dog) }
+  }
+}
+
+// The step runs into a rule that he has never lived through, or a sight that he has never seen.
+spec fn is_news(game: Game, action: Action) -> Bool {
+  village.rule_for(game.now, action) is some(rule)
+    and (not has_lived(game.memory.lessons, rule) or any sight in scenery.sights {
+      can_see(tried(game, action).0.now, sight) and not game.memory.sights.has(sight)
+    })
 }

@@ -2,7 +2,6 @@ import random
 import ./diary { Diary, random_goal }
 import ./planner { Reach }
 import ./playing { game_after, play, random_action, to_church, to_green, waits }
-import ./rule { Rule, Sight }
 import ./situation { Condition, dawn, eight }
 
 fn ask(edit game: Game, goal: [Condition]) -> Journey? {

@@ -1,0 +1,39 @@
+// Lemmas for the claims on `follow`.
+part of shortcut
+
+proof fn foreseen_is_old_hat(game: Game, action: Action) {
+  claim if is_known(game, action) { is_old_hat(game, action) }
+}
+
+proof fn only_news_surprises(game: Game, action: Action) {
+  claim if is_known(game, action) and tried(game, action) returns _ {
+    goes_as_remembered(game, action) == not is_news(game, action)
+  }
+
+  memory_is_reliable(game, action)
+  if tried(game, action) returns (after, some(turn)) {
+    prove if turn.new_sights.first() is some(sight) {
+      can_see(after.now, sight) and not game.memory.sights.has(sight)
+    }
+  }
+}
+
+// A step that he foresees is never refused. He's right about it if he has lived through the rule
+// that really decides it, and only then.
+proof fn memory_is_reliable(game: Game, action: Action) {
+  claim if game.memory.expectation(game.now, action) is some(step) {
+    village.rule_for(game.now, action) is some(rule)
+      and has_lived(game.memory.lessons, rule) == (rule.rank == step.rank)
+      and if rule.rank == step.rank {
+        rule.outcome is :goes_on(change) and game.now.after(change) == step.next
+      }
+  }
+
+  if village.rule_for(game.now, action) is some(rule) {
+    prove every lesson in game.memory.lessons {
+      lesson.rule.rank != rule.rank or lesson.rule == rule
+    } by {
+      village.rank_names_one_rule(lesson.rule, rule)
+    }
+  }
+}
