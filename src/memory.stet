@@ -157,6 +157,12 @@ pub spec fn Memory.expectation(self, now: Situation, action: Action) -> Foresigh
   Foresight { rank: lesson.rule.rank, next: try now.after(change) }
 }
 
+// Where he expects these steps to leave him. It's none unless he foresees each one.
+pub spec fn Memory.end_of_route(self, start: Situation, route: [Action]) -> Situation? {
+  first = route.first() else return start
+  @end_of_route((try @expectation(start, first)).next, route[1..])
+}
+
 // It fits, and no lesson that fits outranks it.
 pub spec fn Memory.goes_by(self, lesson: Lesson, now: Situation, action: Action) -> Bool {
   lesson.rule.fits(now, action) and every other in @lessons {

@@ -2,17 +2,26 @@
 part proofs/shortcut
 
 import ./game { Game, Turn }
-import ./memory { Foresight, has_lived }
+import ./memory { Foresight, Memory, has_lived, keeps_all }
 import ./names { Dog }
 import ./rule { Action }
+import ./situation { Situation }
 import ./village/scenery { can_see, can_see_dog }
 import ./village/village
 
 // The turns that were taken. If there was a surprise, it came in the last of them.
 pub data Journey { turns: List<Turn>, is_surprised: Bool }
 
-// The route has to be one that he foresees, as the planner's are.
 pub fn follow(edit game: Game, route: [Action]) -> Journey {
+  // The route has to be one that he foresees, as the planner's are.
+  proved require game.memory.end_of_route(game.now, route) is not none
+
+  // No step turns out to be unknown or refused. Those two count, and a count could overflow.
+  claim never panics except [Memory.learn, Memory.wake_again]
+
+  // Unless he's surprised, he ends up where he expected to.
+  claim result.is_surprised or (old game.memory).end_of_route(old game.now, route) == game.now
+
   // It leaves the game, memory and all, just as typing the steps that it took would have.
   claim result.turns.size <= route.size and game == typed(old game, route[..result.turns.size])
 
@@ -46,6 +55,12 @@ pub fn follow(edit game: Game, route: [Action]) -> Journey {
         and not is_news(typed(start, route[..i]), route[i])
     }
 
+    invariant knows_the_same(start.memory, game.memory)
+    invariant start.memory.end_of_route(game.now, route[done..])
+      == start.memory.end_of_route(start.now, route)
+
+    proof expects_the_same(start.memory, game.memory, game.now, action)
+    proof memory_is_reliable(game, action)
     proof only_news_surprises(game, action)
     proof foreseen_is_old_hat(game, action)
     expected = game.memory.foresee(game.now, action) else panic("a route has only known steps")

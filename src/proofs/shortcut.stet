@@ -37,3 +37,18 @@ proof fn memory_is_reliable(game: Game, action: Action) {
     }
   }
 }
+
+// He has forgotten nothing, and met no new rule or sight.
+spec fn knows_the_same(was: Memory, now: Memory) -> Bool {
+  keeps_all(was, now)
+    and every lesson in now.lessons { has_lived(was.lessons, lesson.rule) }
+    and every sight in now.sights { was.sights.has(sight) }
+}
+
+// So a plan stays good for as long as nothing surprises him.
+proof fn expects_the_same(was: Memory, now: Memory, situation: Situation, action: Action) {
+  require knows_the_same(was, now)
+  claim if was.expectation(situation, action) is some(step) {
+    now.expectation(situation, action) == step
+  }
+}
