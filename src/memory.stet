@@ -193,6 +193,8 @@ fn Memory.recall(self, now: Situation, action: Action) -> read Lesson? {
 
 // Each thing that he has ever done there.
 pub fn Memory.actions_at(self, place: Place) -> List<Action> {
+  claim every lesson in @lessons { lesson.rule.place != place or result.has(lesson.rule.action) }
+
   var actions = List<Action>()
   for lesson in @lessons {
     if lesson.rule.place == place { actions.push_unique(lesson.rule.action) }

@@ -1,4 +1,6 @@
 // Splices remembered steps into routes. It has only the postman's memory to go on.
+part proofs/planner
+
 import ./memory { Memory }
 import ./names { Place }
 import ./rule { Action }
@@ -16,50 +18,85 @@ pub type Reach {
 }
   claim is_sound(@ways, @memory, @start)
 
-// Each way is the start, or else a step that he foresees from another.
-spec fn is_sound(ways: Map<Situation, Way>, memory: Memory, start: Situation) -> Bool {
-  every situation, way in ways {
-    match way.last {
-      none => situation == start
-      some(link) =>
-        ways.has(link.from) and memory.expectation(link.from, link.action)?.next == situation
-    }
-  }
-}
+  // Nothing that he foresees is left out, or has been passed over for a more tiring way.
+  claim every situation, _ in @ways { is_explored(@ways, @memory, situation) }
 
 pub fn Reach.new(memory: Memory, start: Situation) -> Reach {
   claim result.memory == memory and result.start == start
+  claim terminates
 
   actions = Place.all.map(place => memory.actions_at(place))
-  var ways = Map.of_pairs([(start, Way { effort: 0, last: none })])
-  var due = List.filled(nine - eight + 1, List<Situation>())
-  due[start.minute - eight].push(start)
+  var search = Search(start)
 
   // Every step takes time, so all of the ways into a minute are known before any leads out of it.
-  for minute in start.minute..=nine {
-    invariant is_sound(ways, memory, start)
+  for minute in start.minute..nine + 1 {
+    invariant is_sound(search.ways, memory, start) and search.is_at(minute)
+    invariant every situation, _ in search.ways {
+      if situation.minute < minute { is_explored(search.ways, memory, situation) }
+    }
 
-    for now in replace(edit due[minute - eight], []) {
-      invariant is_sound(ways, memory, start)
-
-      so_far = ways[now].effort
-      for action in actions[Int(now.place)] {
-        invariant is_sound(ways, memory, start) and ways.has(now)
-
-        next = memory.foresee(now, action)?.next else continue
-        effort = so_far + effort_of(action)
-        match ways.get(next)?.effort {
-          none => due[next.minute - eight].push(next)
-          // He puts off waiting, so that a surprise finds him with time in hand.
-          some(other) => if other < effort or (other == effort and action != :wait) { continue }
-        }
-
-        ways[next] = Way { effort, last: Link { from: now, action } }
+    batch = replace(edit search.due[minute - eight], [])
+    for done, now in batch {
+      invariant is_sound(search.ways, memory, start) and search.is_at(minute + 1)
+      invariant every situation in batch {
+        search.ways.has(situation) and situation.minute == minute
       }
+
+      invariant every situation, _ in search.ways {
+        if situation.minute == minute { batch.has(situation) }
+      }
+
+      invariant every situation, _ in search.ways {
+        if situation.minute < minute or batch[..done].has(situation) {
+          is_explored(search.ways, memory, situation)
+        }
+      }
+
+      search.explore(memory, now, actions[Int(now.place)], proof_only(start))
     }
   }
 
-  Reach { ways, memory: proof_only(memory), start: proof_only(start) }
+  Reach { ways: search.ways, memory: proof_only(memory), start: proof_only(start) }
+}
+
+// `due` lists, for each minute, the situations that have been found but not yet explored.
+data Search { ways: Map<Situation, Way>, due: List<List<Situation>> }
+
+fn Search.new(start: Situation) -> Search {
+  var due = List.filled(nine - eight + 1, List<Situation>())
+  due[start.minute - eight].push(start)
+  Search { ways: Map.of_pairs([(start, Way { effort: 0, last: none })]), due }
+}
+
+// Tries each of these actions from a situation whose own way is final.
+fn Search.explore(
+  edit self,
+  memory: Memory,
+  now: Situation,
+  actions: [Action],
+  start: ProofOnly<Situation>,
+) {
+  proved require is_sound(@ways, memory, start) and @is_at(now.minute + 1) and @ways.has(now)
+  claim is_sound(@ways, memory, start) and @is_at(now.minute + 1)
+  claim improves(old @ways, @ways, now.minute)
+  claim every action in actions { is_tried(@ways, memory, now, action) }
+
+  so_far = @ways[now].effort
+  for done, action in actions {
+    invariant is_sound(@ways, memory, start) and @is_at(now.minute + 1)
+    invariant improves(old @ways, @ways, now.minute)
+    invariant every tried in actions[..done] { is_tried(@ways, memory, now, tried) }
+
+    next = memory.foresee(now, action)?.next else continue
+    effort = so_far + effort_of(action)
+    match @ways.get(next)?.effort {
+      none => @due[next.minute - eight].push(next)
+      // He puts off waiting, so that a surprise finds him with time in hand.
+      some(other) => if other < effort or (other == effort and action != :wait) { continue }
+    }
+
+    @ways[next] = Way { effort, last: Link { from: now, action } }
+  }
 }
 
 // With time to kill he'd rather stand than pace, and rather pace than give things away.
@@ -74,9 +111,24 @@ fn effort_of(action: Action) -> Int {
 // Returns the earliest situation that meets the goal, and of those the least tiring.
 pub fn Reach.best(self, goal: [Condition]) -> Situation? {
   claim if result is some(end) { @ways.has(end) and end.meets_all(goal) }
+  claim every other, way in @ways {
+    if other.meets_all(goal) {
+      result is some(end) and (end.minute, @ways[end].effort) <= (other.minute, way.effort)
+    }
+  }
 
   var best: Situation? = none, least = (0, 0)
   for situation, way in @ways {
+    invariant if best is some(end) {
+      @ways.has(end) and end.meets_all(goal) and least == (Int(end.minute), @ways[end].effort)
+    }
+
+    invariant every other, its_way in @ways {
+      if not _rest.has(other) and other.meets_all(goal) {
+        best is not none and least <= (other.minute, its_way.effort)
+      }
+    }
+
     cost = (Int(situation.minute), way.effort)
     if situation.meets_all(goal) and (best is none or cost < least) {
       best = situation
@@ -93,10 +145,28 @@ pub fn Reach.route(self, goal: [Condition]) -> List<Action>? {
     @memory.end_of_route(@start, route) is some(end) and end.meets_all(goal)
   }
 
+  // If he foresees any route to the goal, he finds one, and none is better.
+  claim every other: List<Action> {
+    if @memory.end_of_route(@start, other) is some(other_end) and other_end.meets_all(goal) {
+      result is some(route)
+        and @memory.end_of_route(@start, route) is some(end)
+        and drawbacks(route, end) <= drawbacks(other, other_end)
+    }
+  }
+
+  claim never panics
+  claim terminates
+
+  prove every other: List<Action> { is_covered(@ways, @memory, @start, other) } by {
+    covers_every_route(@ways, @memory, @start, other)
+  }
+
   var at = try @best(goal), route = List<Action>()
   spec end = at
   while @ways[at].last is some(link) {
     invariant @ways.has(at) and @memory.end_of_route(at, route.reversed()) == end
+    invariant @ways[at].effort + total_effort(route.reversed()) == @ways[end].effort
+    decreases at.minute
 
     spec later = route.reversed()
     route.push(link.action)
@@ -104,5 +174,22 @@ pub fn Reach.route(self, goal: [Condition]) -> List<Action>? {
     prove route.reversed()[1..] == later
   }
 
+  prove every other: List<Action> {
+    total_effort(other) == 99 * gifts(other) + exertions(other)
+  } by {
+    effort_adds_up(other)
+  }
+
+  proof effort_adds_up(route.reversed())
+  proof covers_every_route(@ways, @memory, @start, route.reversed())
   route.reversed()
 }
+
+// What counts against a route, with what matters most first.
+pub spec fn drawbacks(route: [Action], end: Situation) -> (Int, Int, Int) {
+  (end.minute, gifts(route), exertions(route))
+}
+
+spec fn gifts(route: [Action]) -> Int { route.count(action => action is :feed(_) | :throw_ball) }
+
+spec fn exertions(route: [Action]) -> Int { route.count(action => action != :wait) }

@@ -1,6 +1,8 @@
 import random
-import ./game { Game }
-import ./playing { game_after, random_action, to_church, to_green, waits }
+import ./diary { Diary, random_goal }
+import ./playing { game_after, to_church, to_green, waits }
+import ./rule { Outcome, Rule }
+import ./situation { Change, Minutes, dawn }
 
 // The route that he'd take from dawn, after a life of these actions.
 fn route_after(life: [Action], goal: [Condition]) -> List<Action>? {
@@ -41,36 +43,94 @@ test "he waits as late as he can" {
   expect route_after(life, [:at(:green), :from(eight + 9)]) == to_green + waits(3)
 }
 
-// Tries every action from every situation, in no particular order.
-fn all_foreseen(memory: Memory, now: Situation, edit found: Set<Situation>) {
-  if not found.add(now) { return }
-  for lesson in memory.lessons {
-    if memory.foresee(now, lesson.rule.action) is some(step) {
-      all_foreseen(memory, step.next, edit found)
-    }
+// A memory of steps that each just pass some minutes in the post office.
+fn knowing(steps: [(Action, Minutes)]) -> Memory {
+  var memory = Memory.new()
+  for rank, (action, minutes) in steps {
+    outcome = Outcome.goes_on(Change { minutes })
+    _ = memory.learn(Rule { rank, place: :office, action, outcome }, [])
   }
+
+  memory
 }
 
-test "he finds the earliest route that his memory holds" (seed: u32, steps: u8) {
+test "he'd rather pace for the whole hour than give one thing away" {
+  gift = each(Action.feed(:pickle), :throw_ball)
+  memory = knowing([(gift, 60), (:pat(:pickle), 1)])
+  expect Reach(memory, dawn()).route([:from(nine)]) == List.filled(60, Action.pat(:pickle))
+}
+
+test "he gives things away to save a minute" {
+  memory = knowing([(:pat(:pickle), 3), (:feed(:pickle), 1)])
+  expect Reach(memory, dawn()).route([:from(eight + 2)]) == List.filled(2, Action.feed(:pickle))
+}
+
+test "of routes that give nothing away, he takes the one with the fewest steps" {
+  memory = knowing([(:pat(:pickle), 1), (:pat(:major), 2), (:pat(:tiny), 1)])
+  expect Reach(memory, dawn()).route([:from(eight + 4)]) == List.filled(2, Action.pat(:major))
+}
+
+// The things that have left his bag for a dog, and the steps other than waits.
+type Cost = (Int, Int)
+
+fn cost_after(cost: Cost, before: Situation, action: Action, after: Situation) -> Cost {
+  balls = if before.is_so(:has_ball) and not after.is_so(:has_ball) { 1 } else { 0 }
+  (cost.0 + before.biscuits - after.biscuits + balls, cost.1 + if action == :wait { 0 } else { 1 })
+}
+
+// Tries every action from every situation, and does so again whenever one is reached more cheaply.
+fn cheapest_costs(diary: Diary) -> Map<Situation, Cost> {
+  var costs = Map.of_pairs([(diary.game.now, (0, 0))]), pending = Deque<Situation>()
+  pending.push_back(diary.game.now)
+  while pending.pop_front() is some(now) {
+    for rule in diary.lived {
+      if rule.place != now.place { continue }
+      next = diary.expects(now, rule.action) else continue
+      cost = cost_after(costs[now], now, rule.action, next)
+      if costs.get(next) is some(known) and known <= cost { continue }
+      costs[next] = cost
+      pending.push_back(next)
+    }
+  }
+
+  costs
+}
+
+test "he finds the best route that a diary of his mornings holds" (seed: u32, steps: u8) {
   set_time_limit(120s)
-  var rng = random.new(seed), game = Game.new(), found = Set<Situation>()
-  for _ in 0..steps { _ = game.act(random_action(game, edit rng)) }
-  all_foreseen(game.memory, game.now, edit found)
-  reach = Reach(game.memory, game.now)
+  var rng = random.new(seed), diary = Diary.new()
+  diary.wander(steps, edit rng)
+  costs = cheapest_costs(diary)
+  reach = Reach(diary.game.memory, diary.game.now)
   for place in Place.all {
-    biscuits = rng.below(4)
-    goal: List<Condition> = [:at(place), :biscuits(biscuits)]
-    fitting = found.keys().filter(end => end.place == place and end.biscuits >= biscuits)
-    route = reach.route(goal) else {
-      expect fitting == []
-      continue
-    }
+    for goal in [[Condition.at(place), :biscuits(rng.below(4))], random_goal(edit rng)] {
+      best = costs
+        .filter_map((end, cost) => {
+          if end.meets_all(goal) { some((Int(end.minute), cost)) } else { none }
+        })
+        .min()
 
-    var now = game.now
-    for action in route {
-      now = game.memory.foresee(now, action)?.next else panic("unforeseen")
-    }
+      route = reach.route(goal) else {
+        expect best is none
+        continue
+      }
 
-    expect fitting.has(now) and fitting.all(end => end.minute >= now.minute)
+      var now = diary.game.now, cost = (0, 0)
+      for at, action in route {
+        next = diary.expects(now, action) else panic("he has never done that")
+
+        // He never waits before a step if he could as well wait after it.
+        if action == :wait and route.get(at + 1) is some(following) and following != :wait {
+          sooner = diary.expects(now, following)
+          expect sooner is not some(there)
+            or diary.expects(there, :wait) != diary.expects(next, following)
+        }
+
+        cost = cost_after(cost, now, action, next)
+        now = next
+      }
+
+      expect now.meets_all(goal) and best == (Int(now.minute), cost)
+    }
   }
 }
