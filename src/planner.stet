@@ -140,18 +140,10 @@ pub fn Reach.best(self, goal: [Condition]) -> Situation? {
 }
 
 pub fn Reach.route(self, goal: [Condition]) -> List<Action>? {
-  // He foresees each step of it, and expects it to end in the goal.
-  claim if result is some(route) {
-    @memory.end_of_route(@start, route) is some(end) and end.meets_all(goal)
-  }
-
   // If he foresees any route to the goal, he finds one, and none is better.
-  claim every other: List<Action> {
-    if @memory.end_of_route(@start, other) is some(other_end) and other_end.meets_all(goal) {
-      result is some(route)
-        and @memory.end_of_route(@start, route) is some(end)
-        and drawbacks(route, end) <= drawbacks(other, other_end)
-    }
+  claim (result is not none) == has_route(@memory, @start, goal)
+  claim if result is some(route) {
+    is_best(@memory, @start, goal, route) and route.is_empty() == @start.meets_all(goal)
   }
 
   claim never panics
@@ -185,8 +177,25 @@ pub fn Reach.route(self, goal: [Condition]) -> List<Action>? {
   route.reversed()
 }
 
+pub spec fn has_route(memory: Memory, start: Situation, goal: [Condition]) -> Bool {
+  any route: List<Action> {
+    memory.end_of_route(start, route) is some(end) and end.meets_all(goal)
+  }
+}
+
+// He foresees each step of it and expects it to end in the goal, and no other such route is better.
+pub spec fn is_best(memory: Memory, start: Situation, goal: [Condition], route: [Action]) -> Bool {
+  memory.end_of_route(start, route) is some(end)
+    and end.meets_all(goal)
+    and every other: List<Action> {
+      if memory.end_of_route(start, other) is some(other_end) and other_end.meets_all(goal) {
+        drawbacks(route, end) <= drawbacks(other, other_end)
+      }
+    }
+}
+
 // What counts against a route, with what matters most first.
-pub spec fn drawbacks(route: [Action], end: Situation) -> (Int, Int, Int) {
+spec fn drawbacks(route: [Action], end: Situation) -> (Int, Int, Int) {
   (end.minute, gifts(route), exertions(route))
 }
 

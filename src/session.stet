@@ -3,14 +3,15 @@ import ./command { Command, Context, Question }
 import ./excuse
 import ./game { Game }
 import ./journal
+import ./memory { keeps_all }
 import ./names { Thing }
 import ./narration
 import ./page { Page, series }
-import ./planner { Reach }
+import ./planner { Reach, has_route, is_best }
 import ./refusal
 import ./rule { Action }
-import ./shortcut
-import ./situation { Condition, describe }
+import ./shortcut { is_familiar, tried, typed }
+import ./situation { Condition, Situation, describe }
 import ./summary
 import ./village/scenery
 
@@ -23,6 +24,8 @@ pub type Session {
   last_steps: List<Action> = [],
   shortcuts_taken: Int = 0,
 }
+  // Nothing that a player types makes him forget.
+  claim every method { keeps_all((old self).game.memory, @game.memory) }
 
 pub fn Session.new() -> Session { Session { game: Game.new() } }
 
@@ -34,16 +37,19 @@ pub fn Session.opening(self) -> Page {
 }
 
 pub fn Session.reply(edit self, line: Str) -> Page {
-  var page = Page.new()
-  now = @game.now
-  context = Context { place: now.place, minute: now.minute, dogs: scenery.dogs_in_view(now) }
+  // A line that isn't understood changes nothing.
+  claim if command.parse(line, context_at(old @game.now)) fails _ { self == old self }
+  claim if command.parse(line, context_at(old @game.now)) returns order {
+    obeys(old self, self, order)
+  }
 
-  typed = command.parse(line, context) catch puzzled {
+  var page = Page.new()
+  order = command.parse(line, context_at(@game.now)) catch puzzled {
     page.say(puzzled.message)
     return page
   }
 
-  match typed {
+  match order {
     :act(action) => @act(edit page, action)
     :wait(minutes) => @wait(edit page, minutes)
     :skip_to(goal) => @skip_to(edit page, goal)
@@ -64,7 +70,61 @@ pub fn Session.reply(edit self, line: Str) -> Page {
   page
 }
 
+// What each command does to the game.
+spec fn obeys(was: Session, now: Session, order: Command) -> Bool {
+  match order {
+    :ask(_) | :nothing => now == was
+    :quit => now.game == was.game and now.is_over
+    :act(action) => takes_step(was, now, action)
+    :wait(minutes) => now.game == waited(was.game, minutes)
+    :skip_to(goal) => skips_to(was, now, goal)
+    :again => if was.last_goal is some(goal) { skips_to(was, now, goal) } else { now == was }
+  }
+}
+
+// Only winning ends the game.
+spec fn takes_step(was: Session, now: Session, action: Action) -> Bool {
+  (game, turn) = tried(was.game, action)
+  now.game == game and now.is_over == (was.is_over or turn?.end == :won)
+}
+
+// A wait runs its full length, unless the morning ends first.
+spec fn waited(game: Game, minutes: Int) -> Game {
+  if minutes <= 0 { return game }
+  next = tried(game, :wait).0
+  if next.memory.morning != game.memory.morning { next } else { waited(next, minutes - 1) }
+}
+
+// If he's there already or knows no way, asking costs nothing. Otherwise he sets off.
+spec fn skips_to(was: Session, now: Session, goal: [Condition]) -> Bool {
+  now.last_goal == goal
+    and now.is_over == was.is_over
+    and if was.game.now.meets_all(goal) or not has_route(was.game.memory, was.game.now, goal) {
+      now.game == was.game
+    } else {
+      is_shortcut(was.game, now.last_steps, now.game, goal)
+    }
+}
+
+// These steps begin the best route, typing them gives the same game, and they go on until they
+// teach him something or reach the goal.
+spec fn is_shortcut(was: Game, steps: [Action], now: Game, goal: [Condition]) -> Bool {
+  steps.size > 0
+    and (any route: List<Action> {
+      is_best(was.memory, was.now, goal, route) and steps.is_prefix_of(route)
+    })
+    and now == typed(was, steps)
+    and (is_familiar(was, steps, ends_in_news: true)
+      or (is_familiar(was, steps, ends_in_news: false) and now.now.meets_all(goal)))
+}
+
+fn context_at(now: Situation) -> Context {
+  Context { place: now.place, minute: now.minute, dogs: scenery.dogs_in_view(now) }
+}
+
 fn Session.act(edit self, edit page: Page, action: Action) {
+  claim takes_step(old self, self, action)
+
   turn = @game.act(action) else {
     page.say(refusal.reason(@game.now, action))
     return
@@ -78,15 +138,22 @@ fn Session.act(edit self, edit page: Page, action: Action) {
 }
 
 fn Session.wait(edit self, edit page: Page, minutes: Int) {
+  claim @game == waited(old @game, minutes)
+
   page.say("Norris waits.")
   morning = @game.memory.morning
-  for _ in 0..minutes {
+  for done in 0..minutes {
+    invariant @game.memory.morning == morning and keeps_all(old @game.memory, @game.memory)
+    invariant waited(@game, minutes - done) == waited(old @game, minutes)
+
     @act(edit page, :wait)
     if @game.memory.morning != morning { return }
   }
 }
 
 fn Session.skip_to(edit self, edit page: Page, goal: [Condition]) {
+  claim skips_to(old self, self, goal)
+
   @last_goal = copy goal
   reach = Reach(@game.memory, @game.now)
   route = reach.route(goal) else {
@@ -101,6 +168,7 @@ fn Session.skip_to(edit self, edit page: Page, goal: [Condition]) {
 
   journey = shortcut.follow(edit @game, route)
   @last_steps = journey.turns.map(turn => turn.lesson.rule.action)
+  prove @last_steps == route[..journey.turns.size]
   summary.tell(edit page, journey, goal, @game, mood: @shortcuts_taken)
   @shortcuts_taken += 1
 }

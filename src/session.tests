@@ -79,6 +79,16 @@ test "a request that he can't meet is explained, and costs nothing" {
   expect session.game == before
 }
 
+test "a question, a puzzling line and a refused step cost nothing" {
+  var session = Session.new()
+  _ = session.type("{to_green}; whistle; get to the green")
+  before = copy session
+  _ = session.type(
+    each("look", "bag", "notes", "dogs", "map", "steps", "help", "", "dance", "throw the ball")
+  )
+  expect session == before
+}
+
 test "he points out a walk that he has only made the other way, but won't take it unasked" {
   var session = Session.new()
   _ = session.type("{to_green}; open gate; garden; post letter; green; whistle")

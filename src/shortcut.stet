@@ -37,24 +37,19 @@ pub fn follow(edit game: Game, route: [Action]) -> Journey {
 
   // Put another way, it halts at the first step that teaches him something, and at no other. He
   // forgets nothing, so the same thing can't halt him twice.
-  claim every i in 0..result.turns.size {
-    is_news(typed(old game, route[..i]), route[i])
-      == (i == result.turns.size - 1 and result.is_surprised)
-  }
+  claim is_familiar(old game, route[..result.turns.size], result.is_surprised)
 
-  // Each was a step that he had taken before, in front of every dog that was really there.
-  claim every i in 0..result.turns.size { is_old_hat(typed(old game, route[..i]), route[i]) }
+  // The turns name the steps that he took.
+  claim every i, turn in result.turns { turn.lesson.rule.action == route[i] }
+  claim keeps_all(old game.memory, game.memory)
 
   spec start = game
   var turns = List<Turn>()
   for done, action in route {
     invariant turns.size == done and game == typed(start, route[..done])
     invariant every i in 0..done { goes_as_remembered(typed(start, route[..i]), route[i]) }
-    invariant every i in 0..done {
-      is_old_hat(typed(start, route[..i]), route[i])
-        and not is_news(typed(start, route[..i]), route[i])
-    }
-
+    invariant is_familiar(start, route[..done], ends_in_news: false)
+    invariant every i, turn in turns { turn.lesson.rule.action == route[i] }
     invariant knows_the_same(start.memory, game.memory)
     invariant start.memory.end_of_route(game.now, route[done..])
       == start.memory.end_of_route(start.now, route)
@@ -67,6 +62,7 @@ pub fn follow(edit game: Game, route: [Action]) -> Journey {
     turn = game.act(action) else panic("a step that he foresees is never refused")
     is_surprised = is_surprise(expected, turn)
     turns.push(turn)
+    proof one_more_step(start, route, done, is_surprised)
     if is_surprised { return Journey { turns, is_surprised } }
   }
 
@@ -79,13 +75,25 @@ fn is_surprise(expected: Foresight, turn: Turn) -> Bool {
     or not turn.new_sights.is_empty()
 }
 
+// He has taken each of these steps before, in front of the dogs that are there. None teaches him
+// anything, except the last if `ends_in_news`.
+pub spec fn is_familiar(game: Game, steps: [Action], ends_in_news: Bool) -> Bool {
+  opaque
+
+  every i in 0..steps.size {
+    is_old_hat(typed(game, steps[..i]), steps[i])
+      and is_news(typed(game, steps[..i]), steps[i]) == (ends_in_news and i == steps.size - 1)
+  }
+}
+
 // The game after these actions have been typed, one by one.
-spec fn typed(game: Game, actions: [Action]) -> Game {
+pub spec fn typed(game: Game, actions: [Action]) -> Game {
   last = actions.last() else return game
   tried(typed(game, actions[..actions.size - 1]), last).0
 }
 
-fn tried(take game: Game, action: Action) -> (Game, Turn?) {
+// For claims, which can't call `Game.act` because it edits the game.
+pub fn tried(take game: Game, action: Action) -> (Game, Turn?) {
   turn = game.act(action)
   (game, turn)
 }

@@ -52,3 +52,14 @@ proof fn expects_the_same(was: Memory, now: Memory, situation: Situation, action
     now.expectation(situation, action) == step
   }
 }
+
+proof fn one_more_step(game: Game, route: [Action], done: Size, is_new: Bool) {
+  require done < route.size and is_familiar(game, route[..done], ends_in_news: false)
+  require is_old_hat(typed(game, route[..done]), route[done])
+  require is_news(typed(game, route[..done]), route[done]) == is_new
+  claim is_familiar(game, route[..done + 1], ends_in_news: is_new)
+
+  prove every i in 0..=done {
+    route[..done + 1][..i] == route[..i] and route[..done][..i] == route[..i]
+  }
+}
