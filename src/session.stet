@@ -189,7 +189,11 @@ fn Session.answer(self, edit page: Page, question: Question) {
     :steps => {
       page.say("His last shortcut was the same as typing:")
       for run in @last_steps.chunks_by(action => action) {
-        page.item(if run.size == 1 { run[0].command() } else { "wait {run.size}" })
+        if run[0] == :wait and run.size > 1 {
+          page.item("wait {run.size}")
+        } else {
+          for action in run { page.item(action.command()) }
+        }
       }
     }
     :help => page.show(help)

@@ -1,3 +1,6 @@
+import random
+import ./diary { random_goal }
+import ./playing { random_action }
 import ./situation { dawn }
 
 // Types commands that are separated by semicolons, and returns the last reply as one line.
@@ -34,6 +37,41 @@ test "typing what \"steps\" prints gives the same game" {
     == ["  go to the High Street", "  wait 18", "  go to the butcher's", "  take the sausage"]
   _ = by_hand.type(steps.join(";"))
   expect by_hand.game == session.game
+}
+
+test "\"steps\" only rolls waits into one line, and not any other step that's repeated" {
+  var session = Session.new()
+  _ = session.type("street; pat major; whistle; get to the street at 8:04")
+  expect session.reply("steps").lines.filter(line => line.starts_with("  "))
+    == ["  go to the High Street", "  pat Major", "  pat Major"]
+}
+
+test "any request can be retyped from \"steps\", and its reply says how it ended" (seed: u32) {
+  set_time_limit(120s)
+  var rng = random.new(seed), session = Session.new()
+  for _ in 0..8 {
+    for _ in 0..rng.below(16) {
+      _ = session.type(random_action(session.game, edit rng).command())
+    }
+
+    goal = random_goal(edit rng)
+    var by_hand = copy session
+    lines = session.reply("get {describe(goal)}").lines
+    expect lines.all(line => line.char_count() <= 78)
+    if session.game == by_hand.game { continue }
+
+    (was, now) = (by_hand.game.memory, session.game.memory)
+    has_learned = now.lessons.size + now.sights.size > was.lessons.size + was.sights.size
+    reply = lines.join(" ")
+    expect reply.contains("the shortcut has stopped") == has_learned
+    expect reply.contains("So here I am, {describe(goal)}.") == not has_learned
+
+    for line in session.reply("steps").lines {
+      if line.starts_with("  ") { _ = by_hand.reply(line) }
+    }
+
+    expect by_hand.game == session.game
+  }
 }
 
 test "a new sight stops a shortcut, and \"again\" carries on" {
