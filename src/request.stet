@@ -9,11 +9,10 @@ pub fn read_goal(edit words: Words) -> List<Condition> {
   var goal = List<Condition>(), is_without = false
   while goal.is_empty() or not words.is_done() {
     // "Without" carries on through a list of things, as in "without the ball or the letter".
-    if not goal.is_empty() {
-      words.read(if is_without { "and, but, or" } else { "and, but" })
-    }
+    is_nor = is_without and words.read("or")
+    if not goal.is_empty() and not is_nor { words.read("and, but") }
 
-    is_denied = words.read("without, with no, no")
+    is_denied = words.read("without, with no, no") or is_nor
     is_without = is_denied or (not words.read("with, carrying, holding") and is_without)
 
     if not is_denied and read_where_or_when(edit words) is some(conditions) {

@@ -17,6 +17,8 @@ test goal_in {
   "garden with the garden gate closed"     => [:at(:garden), :not_so(:garden_gate_open)]
   "without the ball and the sheep out"     => [:not_so(:has_ball), :so(:sheep_loose)]
   "without Pickle fed"                     => [:not_so(:pickle_fed)]
+  "without the ball or Pickle fed"         => [:not_so(:has_ball), :not_so(:pickle_fed)]
+  "with the letter delivered"              => [:not_so(:has_letter)]
   "Tiny penned"                            => [:so(:tiny_in_yard), :not_so(:yard_gate_open)]
 }
 
@@ -29,6 +31,12 @@ test "no part of a request is dropped or guessed at" {
 test "he can't be in two places, or offered a choice" {
   expect goal_in(
     each("church and the green", "with the ball or the letter", "with the yard gate")
+  ) fails Puzzled { .. }
+}
+
+test "an \"or\" after \"without\" only goes on to more that he's to be without" {
+  expect goal_in(
+    each("without the ball or with the letter", "without the ball or at the church")
   ) fails Puzzled { .. }
 }
 
