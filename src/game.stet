@@ -2,7 +2,7 @@
 import ./memory { Lesson, Memory, has_lived, has_witness, keeps_all }
 import ./names { Dog, Place }
 import ./rule { Action, Rule, Sight }
-import ./situation { Situation, dawn }
+import ./situation { Situation, dawn, nine }
 import ./village/scenery { can_see, can_see_dog }
 import ./village/village
 
@@ -122,6 +122,17 @@ pub fn Game.act(edit self, action: Action) -> Turn? {
 
 // A step that runs past nine is finished, and so remembered, and then Vesper comes for his post.
 fn end_of(rule: Rule, now: Situation) -> End {
+  // The claims on `Game.act` call this too, so it has its own.
+  claim (result == :won) == (rule.outcome == :won)
+  claim if rule.outcome is :cornered(dog) { result == :cornered(dog) }
+  claim if rule.outcome is :goes_on(change) {
+    if now.minute + change.minutes > nine {
+      result == :cornered(:vesper)
+    } else {
+      result is :standing(next) and now.after(change) == next
+    }
+  }
+
   claim if result is :standing(next) { next.minute > now.minute }
   claim if rule.destination() is some(place) {
     result == :cornered(:vesper) or (result is :standing(next) and next.place == place)

@@ -128,3 +128,31 @@ test "ten of the dogs have a rule for cornering him, and Vesper has nine o'clock
   expect Dog.all.filter(dog => not rules.any(rule => rule.outcome == :cornered(dog)))
     == [Dog.vesper]
 }
+
+// The planner counts feeding and throwing as giving something away, without looking in the bag.
+test "feeding always costs a biscuit and throwing the ball, and nothing else costs either" {
+  for rule in rules {
+    :goes_on(change) = rule.outcome else continue
+    expect change.costs_biscuit == (rule.action is :feed(_))
+    expect change.clears.has(:has_ball) == (rule.action == :throw_ball)
+  }
+}
+
+test "anywhere, a wait just passes a minute and a whistle gets him cornered" (now: Situation) {
+  here = Situation { ..now, place: each(Place.all) }
+  expect rule_for(here, :wait)?.outcome == :goes_on(Change { minutes: 1 })
+  expect rule_for(here, :whistle)?.outcome == :cornered(:pickle)
+}
+
+test "a walk leads where it says, and nothing else moves him" {
+  for rule in rules.filter(rule => rule.outcome is :goes_on(_)) {
+    expect rule.destination() == if rule.action is :go(place) { some(place) } else { none }
+  }
+}
+
+// Only a typed step ends the game, so no lesson may let a shortcut stumble on a win.
+test "the only way to win is to hand over the sausage at the church" {
+  handovers = rules.filter(rule => rule.outcome == :won or rule.action == :deliver(:sausage))
+  expect handovers.map(rule => (rule.place, rule.action, rule.when, rule.outcome))
+    == [(:church, :deliver(:sausage), [:so(:has_sausage)], :won)]
+}
