@@ -25,6 +25,14 @@ test "bytes that aren't text are shrugged off, and the end of input ends the gam
   })
 }
 
+test "a blank line gets no reply, and nothing is read after \"quit\"" with scenarios {
+  with_game(() => {
+    opening = run_command("").stdout
+    expect run_command("", input: "\n  \nquit\nlook\n").stdout
+      == opening + "Norris goes back to bed. It will still be Tuesday.\n\n"
+  })
+}
+
 test "it takes no arguments" with scenarios {
   with_game(() => {
     expect run_command("--help").stdout.contains("usage")

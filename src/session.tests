@@ -175,3 +175,44 @@ test "a walk that runs past nine is finished before Vesper comes, and so can be 
   expect session.game.now == dawn() and session.game.memory.places.has(:street)
   expect session.type("get to the street").contains("hang on.' Pickle")
 }
+
+// Ends in the church porch at 8:55, with the sausage.
+const to_porch = """
+  street; feed pickle; green; open gate; garden; post letter; feed duchess; get the ball; green;
+  shut gate; street; wait 2; butchers; get the sausage; alley; open gate; feed tiny; shut gate;
+  green; throw ball; lane; farm; open gate; lane; bridge; churchyard; church
+  """.replace("\n", " ")
+
+test "handing over the sausage takes no time, so it wins even on the stroke of nine" {
+  var session = Session.new()
+  _ = session.type("{to_porch}; wait until nine")
+  expect not session.is_over and session.game.now.minute == 540
+  reply = session.type("deliver the sausage")
+  expect reply.contains("Delivered, on morning 1") and reply.ends_with("there's always Wednesday.")
+  expect session.is_over
+}
+
+table heading(question: Question) -> Str {
+  :look  => "THE CHURCH"
+  :bag   => "He has the sausage, the lavender and 0 biscuits."
+  :notes => "What he has learned."
+  :dogs  => "  Pickle the terrier"
+  :map   => "Where he has been"
+  :steps => "His last shortcut"
+  :help  => "Things to do"
+}
+
+test "each question gets its own answer, which fits the screen" {
+  question = each(Question.all)
+  var session = Session.new()
+  _ = session.type("{to_porch}; whistle; get to the church with the sausage; again; again")
+  lines = session.reply(question.name).lines
+  expect lines[0].starts_with(heading(question))
+  expect lines.all(line => line.char_count() <= 78)
+}
+
+test "\"the dog\" is the one that's there now" {
+  var session = Session.new()
+  expect session.type("street; feed the dog") == "Say which: Pickle or Major."
+  expect session.type("wait until 8:20; feed the dog").starts_with("Pickle inspects")
+}

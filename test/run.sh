@@ -11,6 +11,10 @@ grep -q 'So here I am, at the church by 9:00 with the sausage' prose
 grep -q 'Delivered, on morning 16 ... All eleven dogs have cornered him' prose
 awk 'length > 78 { print "too wide: " $0; exit 1 }' out
 
+# Winning ends the program, whatever is typed next.
+{ cat "$walkthrough"; echo look; } | "$PROGRAM" > more
+cmp out more
+
 # With that memory, a very long request, a very long word and very many mornings.
 {
   grep -v 'give Vesper' "$walkthrough"
