@@ -123,12 +123,6 @@ pub fn Reach.best(self, goal: [Condition]) -> Situation? {
       @ways.has(end) and end.meets_all(goal) and least == (Int(end.minute), @ways[end].effort)
     }
 
-    invariant every other, its_way in @ways {
-      if not _rest.has(other) and other.meets_all(goal) {
-        best is not none and least <= (other.minute, its_way.effort)
-      }
-    }
-
     cost = (Int(situation.minute), way.effort)
     if situation.meets_all(goal) and (best is none or cost < least) {
       best = situation

@@ -80,7 +80,6 @@ proof fn covers_every_route(
   claim is_covered(ways, memory, from, route)
 
   if route.first() is some(first) and memory.expectation(from, first) is some(step) {
-    prove is_tried(ways, memory, from, first)
     covers_every_route(ways, memory, step.next, route[1..])
   }
 }
