@@ -36,10 +36,12 @@
 - A shortcut starts from where he stands, and never gives up the morning on purpose.
 - He takes the route that ends soonest, even if it spends a biscuit or the ball, unless he's asked
   to keep them. Of equally quick routes, he takes the one that gives least away, and then the one
-  with the fewest steps other than waits. He puts off waiting.
+  with the fewest steps other than waits. He puts off waiting. A biscuit and the ball each count as
+  one thing given away, and delivering the letter doesn't count.
 - He leaves out any step that he has seen no need for, such as shutting a gate behind him.
 - In a request, "by" and "from" include the minute named, "before" and "after" don't, and "at" is
   exact. "Two biscuits" means at least two. A word that he doesn't know refuses the whole request.
+  "Or" is only understood after "without", and there it means "nor".
 - "Go to" a place is a single step, and "get to" is a shortcut. "Get" a thing is a single step only
   where the sausage or the ball is kept.
 - A typed wait runs its full length, whatever he sees, unless he's cornered.

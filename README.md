@@ -39,27 +39,59 @@ test/walkthrough.txt is a whole game, and so a spoiler.
 
 ## What's proved
 
+These hold for whatever a line is read as, all the way up to `Session.reply`, which main calls.
+
+**Shortcuts**
+
+- Each step of a shortcut is one that he has taken before, in that place, under circumstances that
+  hold now, and in front of every dog that's there.
 - A shortcut leaves the game, memory included, just as taking its steps one by one would.
-- A shortcut halts at the first step that goes otherwise than he foresaw or shows him a new sight,
-  and at no other.
-- He only foresees a step if he remembers doing that thing in that place, under circumstances that
-  hold now, and no dog stopping him. The only step that he can come to remember is one that he has
-  just taken. That each step of a shortcut is foreseen is checked just before he takes it.
+- It halts at the first step that goes otherwise than he foresaw or shows him a new sight, and at no
+  other. That's exactly the first step that teaches him a new rule or sight, so the same thing never
+  surprises him twice. If it doesn't halt, it ends where you asked.
+- If he foresees any route to what you asked for, he sets off on the best: the one that ends
+  soonest, then has the fewest feeds and throws, then has the fewest steps other than waits.
+
+**His memory**
+
+- He foresees a step just when the highest-ranking lesson that fits left him standing, it would end
+  by nine, and each dog that he expects there has seen him do it. He expects just the change that
+  the lesson records.
+- A step adds to his memory the rule that decided it, the dogs in view when it began, the place that
+  it took him to, the sights in view afterwards and any dog that cornered him. It adds no others.
+- He never forgets any of those.
+
+**The morning**
+
 - What an action does depends on the situation, and never on his memory.
-- Being cornered, and nothing else, starts a new morning, and it starts exactly as the first did.
-- He never forgets a step or a sight.
+- Being cornered, and nothing else, starts a new morning, and it starts exactly as the first did. A
+  step that would end after nine gets him cornered by Vesper.
+- A question, a line that isn't understood, an action that can't be done and a request with no route
+  all leave the game as it was.
+- A typed wait runs its full length, unless he's cornered.
+
+The proofs stop at the words: they say nothing of how a line is read, or of what's printed. They take
+`Situation.meets` as the meaning of a circumstance, and `dawn` and the village's lists as given. They
+cover the calls that return. A shortcut is proved never to meet a step that's unknown or refused, and
+the planner's search to end, but that the program never panics is only tested.
 
 ## What's only tested
 
-- The planner finds the earliest route that his memory holds, and the route ends where you asked.
-- A surprise is always something new to him, so the same thing never surprises him twice.
+- Of routes that tie in all else, he takes one that puts off waiting.
 - The village itself: the morning can be won in two ways, each of the eleven dogs can corner him,
-  and every rule can come up in play.
-- Reading commands, and all of the telling, including that typing what `steps` prints repeats the
-  shortcut.
+  every rule can come up in play, and just feeding and throwing cost a biscuit or the ball.
+- What each circumstance means, and what he starts the morning with.
+- Which morning taught him a lesson, and how many times he has done it.
+- Reading commands, and all of the telling, including his excuses, the width of a line, and that
+  typing what `steps` prints repeats the shortcut.
+- The program ends on a win, on `quit` and at the end of its input.
+
+Foresight, routes and shortcuts are also compared, over random play, with a plain diary of his
+mornings that's kept apart from his memory (src/diary.tests).
 
 ## The code
 
 src/village/ is the truth about the morning, as a list of rules and sights. src/memory.stet holds the
 ones that he has met, and src/planner.stet searches those alone. src/game.stet takes every step,
 whether it's typed or comes from src/shortcut.stet. src/session.stet turns a line into a reply.
+src/proofs/ has the lemmas for the planner and for shortcuts.

@@ -16,7 +16,7 @@ pub fn follow(edit game: Game, route: [Action]) -> Journey {
   // The route has to be one that he foresees, as the planner's are.
   proved require game.memory.end_of_route(game.now, route) is not none
 
-  // No step turns out to be unknown or refused. Those two count, and a count could overflow.
+  // No step turns out to be unknown or refused. The two exceptions keep counts that could overflow.
   claim never panics except [Memory.learn, Memory.wake_again]
 
   // Unless he's surprised, he ends up where he expected to.
