@@ -50,3 +50,7 @@ test "every circumstance can be asked for in the words that the game prints" {
   for fact in Fact.all { conditions.append([:so(fact), :not_so(fact)]) }
   for wanted in conditions { expect goal_in(wanted.phrase()) == [wanted] }
 }
+
+test "\"no\" doesn't spill over to the next thing that he's asked for" {
+  expect goal_in("with no ball and a biscuit") == [:not_so(:has_ball), :biscuits(1)]
+}
