@@ -54,3 +54,34 @@ test "every circumstance can be asked for in the words that the game prints" {
 test "\"no\" doesn't spill over to the next thing that he's asked for" {
   expect goal_in("with no ball and a biscuit") == [:not_so(:has_ball), :biscuits(1)]
 }
+
+// What a player can ask him to have or not to have: as it follows "with", and as it follows "no".
+table Item | phrase: Str   | noun: Str  | wanted: Condition  | denied: Condition {
+  ball     | "the ball"    | "ball"     | :so(:has_ball)     | :not_so(:has_ball)
+  letter   | "the letter"  | "letter"   | :so(:has_letter)   | :not_so(:has_letter)
+  sausage  | "the sausage" | "sausage"  | :so(:has_sausage)  | :not_so(:has_sausage)
+  lavender | "lavender"    | "lavender" | :so(:has_lavender) | :not_so(:has_lavender)
+  biscuit  | "a biscuit"   | "biscuits" | :biscuits(1)       | :no_biscuits
+}
+
+test "he's only asked to be without what a denial reaches" {
+  (first, last) = (each(Item.all), each(Item.all))
+  if first == last { return }
+  (no, without) = ("with no {first.noun}", "without {first.phrase}")
+
+  for start in ["{no} or", "{no} and no", "{without} or", "{without} and", "{without},"] {
+    expect goal_in("{start} {last.noun}") == [first.denied, last.denied]
+  }
+
+  for start in ["{no} and", "{no},", "{no} but", "{without} but", "{without} and with"] {
+    expect goal_in("{start} {last.phrase}") == [first.denied, last.wanted]
+  }
+
+  // Whatever else he's asked for ends the list.
+  for other in ["Pickle fed", "Tiny penned", "at the church", "by 8:30"] {
+    for denial in [no, without] {
+      expect goal_in("{denial}, {other} and {last.phrase}")
+        == [first.denied] + goal_in(other) + [last.wanted]
+    }
+  }
+}
