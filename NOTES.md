@@ -41,7 +41,9 @@
 - He leaves out any step that he has seen no need for, such as shutting a gate behind him.
 - In a request, "by" and "from" include the minute named, "before" and "after" don't, and "at" is
   exact. "Two biscuits" means at least two. A word that he doesn't know refuses the whole request.
-  "Or" is only understood after "without", and there it means "nor".
+- "Or" is only understood after "without" or "no", and there it means "nor". "Without" also covers
+  a list of things, until a "with", a "but" or anything that isn't a thing. "No" doesn't, so "no
+  ball and a biscuit" asks for a biscuit.
 - "Go to" a place is a single step, and "get to" is a shortcut. "Get" a thing is a single step only
   where the sausage or the ball is kept.
 - A typed wait runs its full length, whatever he sees, unless he's cornered.

@@ -6,25 +6,16 @@ import ./words { Puzzled, Words }
 // Reads to the end of the line. A word that isn't understood is never skipped, since he would then
 // set off to do something that wasn't asked.
 pub fn read_goal(edit words: Words) -> List<Condition> {
-  var goal = List<Condition>(), is_without = false
+  var goal = List<Condition>(), sense = Sense.wanted
   while goal.is_empty() or not words.is_done() {
-    // "Without" carries on through a list of things, as in "without the ball or the letter".
-    is_nor = is_without and words.read("or")
-    if not goal.is_empty() and not is_nor { words.read("and, but") }
-
-    is_denied = words.read("without, with no, no") or is_nor
-    is_without = is_denied or (not words.read("with, carrying, holding") and is_without)
-
-    if not is_denied and read_where_or_when(edit words) is some(conditions) {
+    sense = read_sense(edit words, if goal.is_empty() { none } else { sense })
+    if read_circumstance(edit words, is_denied: sense is :no | :without) is some(conditions) {
       goal.append(conditions)
-    } else if read_state(edit words) is some((fact, is_so)) {
-      goal.push(condition(fact, is_so != is_denied))
-    } else if not is_denied and words.read("tiny penned, tiny shut in") {
-      goal.append([:so(:tiny_in_yard), :not_so(:yard_gate_open)])
+      if sense == :listed { sense = :wanted }
     } else if words.read_thing() is some(thing) {
-      goal.push(condition(thing.is_carried, not is_without))
+      goal.push(condition(thing.is_carried, sense == :wanted))
     } else {
-      goal.push(read_biscuits(edit words, is_without))
+      goal.push(read_biscuits(edit words, is_without: sense != :wanted))
     }
   }
 
@@ -34,6 +25,34 @@ pub fn read_goal(edit words: Words) -> List<Condition> {
   }
 
   distinct
+}
+
+// Whether a part of a request is wanted or denied. "Without" carries on through a list of things,
+// as in "without the ball and the letter", and a part that comes where the next of them would is
+// `listed`. "No" only carries over an "or".
+type Sense = wanted | no | without | listed
+
+// Reads the words that lead into a part. `previous` is none for the first.
+fn read_sense(edit words: Words, previous: Sense?) -> Sense {
+  if previous is some(denial) and denial != :wanted and words.read("or") {
+    words.read("without, with no, no")
+    return if denial == :no { :no } else { :without }
+  }
+
+  is_but = previous is not none and words.read("but")
+  if previous is not none and not is_but { words.read("and") }
+  if words.read("without") { return :without }
+  if words.read("with no, no") { return :no }
+  if words.read("with, carrying, holding") or is_but { return :wanted }
+  if previous is some(:without | :listed) { :listed } else { :wanted }
+}
+
+// Anything but what he carries.
+fn read_circumstance(edit words: Words, is_denied: Bool) -> List<Condition>? {
+  if not is_denied and read_where_or_when(edit words) is some(conditions) { return conditions }
+  if read_state(edit words) is some((fact, is_so)) { return [condition(fact, is_so != is_denied)] }
+  if is_denied or not words.read("tiny penned, tiny shut in") { return none }
+  [:so(:tiny_in_yard), :not_so(:yard_gate_open)]
 }
 
 fn condition(fact: Fact, is_so: Bool) -> Condition {
