@@ -85,3 +85,11 @@ test "he's only asked to be without what a denial reaches" {
     }
   }
 }
+
+test "a time doesn't swallow the count of biscuits that follows it" {
+  expect goal_in("at eight twenty, two biscuits") == [:from(500), :by(500), :biscuits(2)]
+}
+
+test "\"the sheep in the lane\" isn't read as the sheep in, and him in the lane" {
+  expect goal_in("the sheep in the lane") fails Puzzled { .. }
+}
