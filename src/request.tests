@@ -93,3 +93,25 @@ test "a time doesn't swallow the count of biscuits that follows it" {
 test "\"the sheep in the lane\" isn't read as the sheep in, and him in the lane" {
   expect goal_in("the sheep in the lane") fails Puzzled { .. }
 }
+
+// Each can stand alone. Many end in a word that could begin another, or the other way round.
+const parts: List<Text> = """
+  to the church; to the garden; to the farm; at the post office; by nine; by 9; at eight twenty;
+  at eight twenty-two; after half past; before ten past eight; by ten to; by 8:40; by nine o'clock;
+  a biscuit; one biscuit; two biscuits; 3 biscuits; no biscuits; the ball; with the post;
+  the yard gate shut; the garden gate open; the sheep in; Tiny shut in; Pickle fed
+  """.replace("\n", " ")
+  .split(';')
+  .map(part => "{part.trim()}")
+
+test "the parts of a request mean together what they mean apart" {
+  first = each(parts)
+  for second in parts {
+    both = Set.of(goal_in(first) + goal_in(second)).keys()
+    if both.count(part => part is :at(_)) > 1 { continue }
+    expect goal_in("{first}, {second}") == both
+
+    // With nothing between them he may be puzzled, but he mustn't be mistaken.
+    expect (goal_in("{first} {second}") catch _ { both }) == both
+  }
+}
