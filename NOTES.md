@@ -41,6 +41,8 @@
 - He leaves out any step that he has seen no need for, such as shutting a gate behind him.
 - In a request, "by" and "from" include the minute named, "before" and "after" don't, and "at" is
   exact. "Two biscuits" means at least two. A word that he doesn't know refuses the whole request.
+- No name, number or time runs across a comma. A count of biscuits that comes straight after a time
+  needs a comma or a "with", or the request may be refused.
 - "Or" is only understood after "without" or "no", and there it means "nor". "Without" also covers
   a list of things, until a "with", a "but" or anything that isn't a thing. "No" doesn't, so "no
   ball and a biscuit" asks for a biscuit.

@@ -1,5 +1,5 @@
 // Reads the situation that a player names, such as "the church by nine with the sausage".
-import ./names { Fact }
+import ./names { Fact, Place }
 import ./situation { Condition, biscuit_ration }
 import ./words { Puzzled, Words }
 
@@ -75,7 +75,13 @@ fn read_where_or_when(edit words: Words) -> List<Condition>? {
   [:from(time), :by(time)]
 }
 
-fn read_time(edit words: Words) -> Int { words.read_time() else fail words.puzzled() }
+fn read_time(edit words: Words) -> Int {
+  time = words.read_time() else fail words.puzzled()
+
+  // In "at eight twenty two biscuits", there's no telling whose the "two" is.
+  if words.runs_on_to("biscuit, biscuits") { fail words.puzzled() }
+  time
+}
 
 // The state of a gate, a dog or the like, and whether it's wanted so or not so.
 fn read_state(edit words: Words) -> (Fact, Bool)? {
@@ -90,7 +96,14 @@ fn read_state(edit words: Words) -> (Fact, Bool)? {
   for fact in Fact.all {
     if fact is :has_letter | :has_sausage | :has_lavender | :has_ball { continue }
     if words.read_printed(fact.so.trim_prefix("with ")) { return (fact, true) }
-    if words.read_printed(fact.not_so.trim_prefix("with ")) { return (fact, false) }
+    if not words.read_printed(fact.not_so.trim_prefix("with ")) { continue }
+
+    // "The sheep in the lane" are anything but in.
+    if fact == :sheep_loose and Place.all.any(place => words.runs_on_to(place.aliases)) {
+      fail words.puzzled()
+    }
+
+    return (fact, false)
   }
 
   none

@@ -4,23 +4,33 @@ import ./names { Dog, Gate, Place, Thing }
 // A line that can't be understood, and what to tell the player.
 pub data Puzzled { message: Text }
 
-pub type Words { words: List<Text>, at: Size }
+// `pauses` has the position of each word that follows a comma or a semicolon. No phrase, number or
+// time runs across one.
+pub type Words { words: List<Text>, pauses: Set<Int>, at: Size }
 
 const ignored: List<Text> = ["the", "a", "an", "some", "his", "my", "please"]
-const punctuation = ascii_set(" \t\r,;!?\"-")
+const punctuation = ascii_set(" \t\r!?\"-")
+const pause_marks = ascii_set(",;")
 
 pub fn Words.new(line: Str) -> Words {
   plain = line.lower_ascii().replace("'", "").replace("’", "").replace("a.m", "am")
-  var words = List<Text>()
-  for part in plain.split_in(punctuation) {
-    word = part.trim_chars(".")
-    if not word.is_empty() and not ignored.has(word) { words.push(word) }
+  var words = List<Text>(), pauses = Set<Int>()
+  for clause in plain.split_in(pause_marks) {
+    for part in clause.split_in(punctuation) {
+      word = part.trim_chars(".")
+      if not word.is_empty() and not ignored.has(word) { words.push(word) }
+    }
+
+    pauses.add(words.size)
   }
 
-  Words { words, at: 0 }
+  Words { words, pauses, at: 0 }
 }
 
 pub fn Words.is_done(self) -> Bool { @at == @words.size }
+
+// The end of the line is a pause too.
+fn Words.is_at_pause(self) -> Bool { @pauses.has(@at) }
 
 pub fn Words.skip_rest(edit self) { @at = @words.size }
 
@@ -38,17 +48,33 @@ pub fn Words.finish(self) {
 
 // Reads the longest of these phrases, which are separated by commas.
 pub fn Words.read(edit self, phrases: Str) -> ignorable Bool {
+  size = @size_of_longest(phrases)
+  @at += size
+  size > 0
+}
+
+// Whether one of these phrases comes next, with no pause before it.
+pub fn Words.runs_on_to(self, phrases: Str) -> Bool {
+  not @is_at_pause() and @size_of_longest(phrases) > 0
+}
+
+fn Words.read_on(edit self, phrases: Str) -> ignorable Bool {
+  not @is_at_pause() and @read(phrases)
+}
+
+fn Words.size_of_longest(self, phrases: Str) -> Size {
   var longest = 0
   for phrase in phrases.split(',') {
     wanted = phrase.words().list()
     next = @words[@at..].first_items(wanted.size)
-    if next.size == wanted.size and every i in 0..next.size { next[i] == wanted[i] } {
+    if next.size == wanted.size
+        and every i in 0..next.size { next[i] == wanted[i] }
+        and every i in 1..next.size { not @pauses.has(@at + i) } {
       longest = max(longest, wanted.size)
     }
   }
 
-  @at += longest
-  longest > 0
+  longest
 }
 
 // Reads a phrase that's written as the game prints it, with capitals and articles.
@@ -106,7 +132,7 @@ pub fn Words.read_number(edit self) -> Int? {
   if tens.find(word) is some(index) {
     @at += 1
     for units in 1..=9 {
-      if @read(small_numbers[units]) { return 20 + 10 * index + units }
+      if @read_on(small_numbers[units]) { return 20 + 10 * index + units }
     }
 
     return 20 + 10 * index
@@ -115,6 +141,10 @@ pub fn Words.read_number(edit self) -> Int? {
   number = try (small_numbers.find(word) else digits(word))
   @at += 1
   number
+}
+
+fn Words.read_number_on(edit self) -> Int? {
+  if @is_at_pause() { none } else { @read_number() }
 }
 
 fn digits(word: Str) -> Int? { Int.of(try word.to_u64()) }
@@ -141,10 +171,10 @@ fn Words.read_clock_face(edit self) -> Int? {
 fn Words.read_offset_time(edit self) -> Int? {
   start = @at
   minutes = if @read("half") { 30 } else if @read("quarter") { 15 } else { try @read_number() }
-  @read("minutes, minute")
+  @read_on("minutes, minute")
   if minutes < 60 {
-    if @read("past") { return time_of(@read_number() else 8, minutes) }
-    if @read("to") and (if @is_done() { some(9) } else { @read_number() }) is some(hour) {
+    if @read_on("past") { return time_of(@read_number_on() else 8, minutes) }
+    if @read_on("to") and (if @is_at_pause() { some(9) } else { @read_number() }) is some(hour) {
       return (try time_of(hour, 0)) - minutes
     }
   }
@@ -158,8 +188,8 @@ fn Words.read_hour_first(edit self) -> Int? {
   if @read("9am") { return time_of(9, 0) }
   hour = try @read_number()
   if @read("oclock") { return time_of(hour, 0) }
-  @read("oh")
-  time_of(hour, @read_number() else 0)
+  @read_on("oh")
+  time_of(hour, @read_number_on() else 0)
 }
 
 fn time_of(hour: Int, minute: Int) -> Int? {
