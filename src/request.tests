@@ -115,3 +115,13 @@ test "the parts of a request mean together what they mean apart" {
     expect (goal_in("{first} {second}") catch _ { both }) == both
   }
 }
+
+test "a span of time is read as the notes print it" {
+  expect goal_in("from 8:20 to 8:24") == [:from(500), :by(504)]
+}
+
+test "the hour in \"ten to nine\" may be written as a time" {
+  expect goal_in(each("by ten to 9am", "by ten to 9:00")) == [:by(530)]
+}
+
+test "\"twenty\" isn't eight in the evening" { expect goal_in("by twenty") fails Puzzled { .. } }
