@@ -1,4 +1,5 @@
-import ./names { Place }
+import random
+import ./situation { describe, eight }
 
 fn goal_in(line: Str) -> List<Condition> {
   var words = Words(line)
@@ -125,3 +126,21 @@ test "the hour in \"ten to nine\" may be written as a time" {
 }
 
 test "\"twenty\" isn't eight in the evening" { expect goal_in("by twenty") fails Puzzled { .. } }
+
+fn random_condition(edit rng: random.Rng) -> Condition {
+  match rng.below(6) {
+    0 => :so(Fact.all[rng.below(Fact.all.size)])
+    1 => :not_so(Fact.all[rng.below(Fact.all.size)])
+    2 => :biscuits(1 + rng.below(3))
+    3 => :no_biscuits
+    4 => :from(eight + rng.below(61))
+    else => :by(eight + rng.below(61))
+  }
+}
+
+test "any situation that the game prints reads back as itself" (seed: u32) {
+  var rng = random.new(seed), goal = List<Condition>()
+  for _ in 0..rng.below(6) { goal.push_unique(random_condition(edit rng)) }
+  goal.insert(rng.below(goal.size + 1), :at(Place.all[rng.below(Place.all.size)]))
+  expect goal_in(describe(goal)) == goal
+}

@@ -61,3 +61,27 @@ test "the longest name is the one that's read" {
 test "a word that would upset the terminal isn't repeated" {
   expect not Words("\u{1b}[2J").puzzled().message.has_controls()
 }
+
+fn in_words(number: Int) -> Text {
+  if number < 20 { return small_numbers[number] }
+  units = if number % 10 == 0 { "" } else { "-{small_numbers[number % 10]}" }
+  "{tens[number / 10 - 2]}{units}"
+}
+
+test "every minute of the morning can be said from either hour, however that's written" {
+  minute = each(1..60)
+  time = clock(480 + minute)
+  for hour in ["eight", "8", "8am", "8 a.m.", "8:00", "8.00", "eight o'clock", ""] {
+    expect time_in("{in_words(minute)} past {hour}") == time
+  }
+
+  for hour in ["nine", "9", "9am", "9 a.m.", "9:00", "9.00", "nine o'clock", ""] {
+    expect time_in("{in_words(60 - minute)} to {hour}") == time
+  }
+}
+
+test "a number by itself is a time only if it's on a clock's face" {
+  number = each(0..70)
+  time = if 1 <= number <= 12 { "{number}:00" } else { "no time" }
+  expect time_in("{number}") == time and time_in(in_words(number)) == time
+}
