@@ -41,6 +41,8 @@
 - He leaves out any step that he has seen no need for, such as shutting a gate behind him.
 - In a request, "by" and "from" include the minute named, "before" and "after" don't, and "at" is
   exact. "Two biscuits" means at least two. A word that he doesn't know refuses the whole request.
+- "From 8:20 to 8:24" is a span, with both ends in it. A time in words comes first, though, so "from
+  eight to nine" is from 8:52. A number by itself is an hour from 1 to 12, and never minutes past.
 - No name, number or time runs across a comma. A count of biscuits that comes straight after a time
   needs a comma or a "with", or the request may be refused.
 - "Or" is only understood after "without" or "no", and there it means "nor". "Without" also covers

@@ -62,8 +62,8 @@ fn condition(fact: Fact, is_so: Bool) -> Condition {
 fn read_where_or_when(edit words: Words) -> List<Condition>? {
   if words.read("by") { return [:by(read_time(edit words))] }
   if words.read("before") { return [:by(read_time(edit words) - 1)] }
-  if words.read("from") { return [:from(read_time(edit words))] }
-  if words.read("after") { return [:from(read_time(edit words) + 1)] }
+  if words.read("from") { return read_span(edit words, read_time(edit words)) }
+  if words.read("after") { return read_span(edit words, read_time(edit words) + 1) }
 
   // "The garden" is a place, but "the garden gate" isn't.
   if words.is_at_gate() { return none }
@@ -73,6 +73,13 @@ fn read_where_or_when(edit words: Words) -> List<Condition>? {
   if not has_preposition { return none }
   time = read_time(edit words)
   [:from(time), :by(time)]
+}
+
+// It may have an end, as in "from 8:20 to 8:24".
+fn read_span(edit words: Words, first: Int) -> List<Condition> {
+  if not words.is_at_end_of_span() { return [:from(first)] }
+  words.read("to")
+  [:from(first), :by(read_time(edit words))]
 }
 
 fn read_time(edit words: Words) -> Int {

@@ -1,5 +1,6 @@
 // Reads a typed line a phrase at a time. Each `read_` method moves on only if it finds something.
 import ./names { Dog, Gate, Place, Thing }
+import ./situation { eight, nine }
 
 // A line that can't be understood, and what to tell the player.
 pub data Puzzled { message: Text }
@@ -157,12 +158,25 @@ pub fn Words.read_time(edit self) -> Int? {
   time
 }
 
-// "8:40", "8.40" or "0840".
+// Looks ahead for the likes of "to 8:24", without moving on.
+pub fn Words.is_at_end_of_span(edit self) -> Bool {
+  start = @at
+  is_end = @read("to") and @read_time() is not none
+  @at = start
+  is_end
+}
+
+// "8:40", "8.40", "0840" or "9am".
 fn Words.read_clock_face(edit self) -> Int? {
-  word = (try @words.get(@at)).trim_suffix("am").replace(":", "").replace(".", "")
-  if not 3 <= word.size <= 4 { return none }
-  number = try digits(word)
-  time = try time_of(number / 100, number % 100)
+  word = try @words.get(@at)
+  figures = word.trim_suffix("am").replace(":", "").replace(".", "")
+  number = try digits(figures)
+  time = try match figures.size {
+    1 | 2 if word.ends_with("am") => spoken_time(number, 0)
+    3 | 4 => time_of(number / 100, number % 100)
+    else => none
+  }
+
   @at += 1
   time
 }
@@ -173,10 +187,24 @@ fn Words.read_offset_time(edit self) -> Int? {
   minutes = if @read("half") { 30 } else if @read("quarter") { 15 } else { try @read_number() }
   @read_on("minutes, minute")
   if minutes < 60 {
-    if @read_on("past") { return time_of(@read_number_on() else 8, minutes) }
-    if @read_on("to") and (if @is_at_pause() { some(9) } else { @read_number() }) is some(hour) {
-      return (try time_of(hour, 0)) - minutes
+    if @read_on("past") { return (@read_hour_on() else eight) + minutes }
+    if @read_on("to")
+        and (if @is_at_pause() { some(nine) } else { @read_hour_on() }) is some(hour) {
+      return hour - minutes
     }
+  }
+
+  @at = start
+  none
+}
+
+// A time that's on the hour, with no pause before it.
+fn Words.read_hour_on(edit self) -> Int? {
+  if @is_at_pause() { return none }
+  start = @at
+  if (@read_clock_face() else spoken_time(try @read_number(), 0)) is some(time) and time % 60 == 0 {
+    @read("oclock")
+    return time
   }
 
   @at = start
@@ -185,11 +213,15 @@ fn Words.read_offset_time(edit self) -> Int? {
 
 // "Nine", "nine o'clock", "eight forty" or "eight oh five".
 fn Words.read_hour_first(edit self) -> Int? {
-  if @read("9am") { return time_of(9, 0) }
   hour = try @read_number()
-  if @read("oclock") { return time_of(hour, 0) }
+  if @read("oclock") { return spoken_time(hour, 0) }
   @read_on("oh")
-  time_of(hour, @read_number_on() else 0)
+  spoken_time(hour, @read_number_on() else 0)
+}
+
+// Whoever says "twenty" means minutes, and not eight in the evening.
+fn spoken_time(hour: Int, minute: Int) -> Int? {
+  if hour <= 12 { time_of(hour, minute) } else { none }
 }
 
 fn time_of(hour: Int, minute: Int) -> Int? {
