@@ -64,3 +64,13 @@ test "every action can be typed as it's printed" {
     expect typed == if rule.action == :wait { :wait(1) } else { :act(rule.action) }
   }
 }
+
+fn in_garden(line: Str) -> Command {
+  parse(line, Context { place: :garden, minute: 490, dogs: [:duchess] })
+}
+
+test "what's meant for Miss Pym doesn't go to her dog, or the other way round" {
+  expect in_garden(each("give a biscuit to Miss Pym", "give the letter to the dog")) fails Puzzled {
+    ..,
+  }
+}
