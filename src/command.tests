@@ -1,3 +1,5 @@
+import ./situation { Situation, dawn }
+import ./village/scenery
 import ./village/village
 
 fn in_street(line: Str) -> Command {
@@ -70,7 +72,44 @@ fn in_garden(line: Str) -> Command {
 }
 
 test "what's meant for Miss Pym doesn't go to her dog, or the other way round" {
-  expect in_garden(each("give a biscuit to Miss Pym", "give the letter to the dog")) fails Puzzled {
-    ..,
+  line = each("give a biscuit to Miss Pym", "give the letter to the dog")
+  expect in_garden(line) fails Puzzled { .. }
+}
+
+// What an action hands over in this place, and who gets it, as a player would name them.
+fn handover(action: Action, place: Place) -> (Text, Text)? {
+  match (action, place) {
+    (:feed(dog), _) => ("a biscuit", dog.title)
+    (:deliver(:letter), :garden) => ("the letter", "Miss Pym")
+    (:deliver(:sausage), :church) => ("the sausage", "Vesper")
+    (:throw_ball, :green) => ("the ball", "Rocket")
+    (:throw_ball, :towpath) => ("the ball", "Admiral")
+    else => none
+  }
+}
+
+test "whatever is given goes to the one who was named, or else to nobody" {
+  now = Situation { ..dawn(), place: each(Place.all), minute: 510 }
+  context = Context { place: now.place, minute: now.minute, dogs: scenery.dogs_in_view(now) }
+  names: List<Text> = Dog.all.map(dog => "{dog.title}") + ["Miss Pym", "the dog"]
+  for name in names {
+    meant = if name == "the dog" and context.dogs[..] is [only] { only.title } else { name[..] }
+    for gift in ["a biscuit", "the letter", "the sausage", "the ball", "the lavender"] {
+      is_wanted = village.rules.any(rule => {
+        rule.place == now.place and handover(rule.action, now.place) == (gift, meant)
+      })
+
+      for line in ["give {name} {gift}", "give {gift} to {name}"] {
+        order = parse(line, context) catch _ { Command.nothing }
+        given = if order is :act(action)
+            and village.rules.any(rule => rule.place == now.place and rule.action == action) {
+          handover(action, now.place)
+        } else {
+          none
+        }
+
+        expect given == if is_wanted { some(("{gift}", "{meant}")) } else { none }
+      }
+    }
   }
 }
