@@ -50,6 +50,8 @@
   ball and a biscuit" asks for a biscuit.
 - "Go to" a place is a single step, and "get to" is a shortcut. "Get" a thing is a single step only
   where the sausage or the ball is kept.
+- What he gives goes to the one who's named, or is refused. A ball that he throws goes to whoever
+  runs after it.
 - A typed wait runs its full length, whatever he sees, unless he's cornered.
 - The program prints only whole lines, of at most 78 characters, so there's no prompt. A blank line
   ends each reply. It exits with 0 on a win, on "quit" and at the end of its input.

@@ -105,32 +105,62 @@ fn read_handling(edit words: Words, context: Context) -> Action {
   if words.read("shut, close") { return :shut(read_gate(edit words, context.place)) }
   if words.read("pat, pet, stroke") { return :pat(choose_dog(read_dog(edit words), context)) }
   if words.read("knock, knock on door, knock at door") { return :deliver(:letter) }
+  read_giving(edit words, context)
+}
 
+fn read_giving(edit words: Words, context: Context) -> Action {
   is_feeding = words.read("feed")
   is_throwing = not is_feeding and words.read("throw")
   if not (is_feeding or is_throwing or words.read("give, deliver, post, hand over, offer")) {
     fail words.puzzled()
   }
 
-  // The dog may come before the gift or after it.
-  var dog = read_dog(edit words)
+  // Whoever it's for may come before the gift or after it. "A dog biscuit" may be for anyone.
+  var recipient = read_recipient(edit words)
   thing = words.read_thing()
   if thing is none and not words.read("biscuit, biscuits") and not is_feeding {
     fail words.puzzled()
   }
 
-  if dog is none and words.read("to, for, at") and not words.read("miss pym") {
-    dog = read_dog(edit words)
+  if recipient is none | some(:dog(none)) and words.read("to, for, at") {
+    recipient = read_recipient(edit words) else recipient
   }
 
-  gift = thing else return :feed(choose_dog(dog, context))
-  if dog is not none { _ = choose_dog(dog, context) }
-  if gift == :ball { return :throw_ball }
-  if is_throwing or (gift == :letter and dog is not none) {
+  if recipient == :miss_pym and thing != :letter {
+    fail Puzzled { message: "Miss Pym accepts nothing but her letters." }
+  }
+
+  named = if recipient is some(:dog(dog)) { dog } else { none }
+  gift = thing else return :feed(choose_dog(named, context))
+  if named is not none { _ = choose_dog(named, context) }
+  if gift == :ball {
+    // A ball that's thrown goes to whoever runs after it.
+    if not is_throwing and recipient is some(:dog(_)) {
+      dog = choose_dog(named, context)
+      if dog is not :rocket | :admiral {
+        fail Puzzled { message: "{dog.title} has no use for a ball." }
+      }
+    }
+
+    return :throw_ball
+  }
+
+  if is_throwing or (gift == :letter and (is_feeding or recipient is some(:dog(_)))) {
     fail Puzzled { message: "That would be tampering with the Royal Mail." }
   }
 
   :deliver(gift)
+}
+
+// `dog(none)` is "the dog".
+type Recipient = miss_pym | dog(Dog?)
+
+// Returns none for "him" and "her" too.
+fn read_recipient(edit words: Words) -> Recipient? {
+  if words.read("him, her") { return none }
+  if words.read("miss pym") { return :miss_pym }
+  if words.read("dog") { return :dog(none) }
+  :dog(try words.read_dog())
 }
 
 fn read_gate(edit words: Words, place: Place) -> Gate {

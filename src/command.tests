@@ -11,20 +11,21 @@ fn in_alley(line: Str) -> Command {
 }
 
 test in_street {
-  "  "                        => :nothing
-  "examine the bench"         => :ask(:look)
-  "LOOK"                      => :ask(:look)
-  "Go to the butcher's."      => :act(:go(:butchers))
-  "post office"               => :act(:go(:office))
-  "post the letter"           => :act(:deliver(:letter))
-  "give Pickle a biscuit"     => :act(:feed(:pickle))
-  "give a biscuit to Major"   => :act(:feed(:major))
-  "feed the terrier"          => :act(:feed(:pickle))
-  "throw the ball for Pickle" => :act(:throw_ball)
-  "give up"                   => :act(:whistle)
-  "wait"                      => :wait(1)
-  "wait five minutes"         => :wait(5)
-  "wait until twenty past"    => :wait(15)
+  "  "                          => :nothing
+  "examine the bench"           => :ask(:look)
+  "LOOK"                        => :ask(:look)
+  "Go to the butcher's."        => :act(:go(:butchers))
+  "post office"                 => :act(:go(:office))
+  "post the letter"             => :act(:deliver(:letter))
+  "give Pickle a biscuit"       => :act(:feed(:pickle))
+  "give a biscuit to Major"     => :act(:feed(:major))
+  "feed the terrier"            => :act(:feed(:pickle))
+  "throw the ball for Pickle"   => :act(:throw_ball)
+  "give a dog biscuit to Major" => :act(:feed(:major))
+  "give up"                     => :act(:whistle)
+  "wait"                        => :wait(1)
+  "wait five minutes"           => :wait(5)
+  "wait until twenty past"      => :wait(15)
 }
 
 test "a named situation is a shortcut, and a bare place or thing is a step" {
