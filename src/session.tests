@@ -216,3 +216,9 @@ test "\"the dog\" is the one that's there now" {
   expect session.type("street; feed the dog") == "Say which: Pickle or Major."
   expect session.type("wait until 8:20; feed the dog").starts_with("Pickle inspects")
 }
+
+test "he doesn't deny the walk that he made a moment ago" {
+  var session = Session.new()
+  _ = session.type("{to_green}; street; whistle")
+  expect not session.type("get to the green with three biscuits").contains("never tried")
+}
