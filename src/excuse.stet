@@ -17,11 +17,18 @@ pub fn no_route(memory: Memory, now: Situation, here: Reach, goal: [Condition]) 
   }
 
   step = missing_step(memory, now, goal) else missing_step(memory, dawn(), goal)
-  hint = step.map(((place, action)) => {
-    " Mind you, I've never tried \"{action.command()}\" {place.preposition} {place.title}."
-  })
-
+  hint = step.map(((place, action)) => " Mind you, {admission(memory, place, action)}.")
   "'{shortfall(here, fresh, goal)}{hint else ""}'"
+}
+
+// A step that he can't foresee may still be one that he has taken, with Pickle fed, say.
+fn admission(memory: Memory, place: Place, action: Action) -> Text {
+  step = "\"{action.command()}\" {place.preposition} {place.title}"
+  if memory.actions_at(place).has(action) {
+    "I've only tried {step} in other circumstances"
+  } else {
+    "I've never tried {step}"
+  }
 }
 
 // Finds an untried step that the goal hinges on. Guesses are given up one by one until there's no

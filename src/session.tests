@@ -220,5 +220,7 @@ test "\"the dog\" is the one that's there now" {
 test "he doesn't deny the walk that he made a moment ago" {
   var session = Session.new()
   _ = session.type("{to_green}; street; whistle")
-  expect not session.type("get to the green with three biscuits").contains("never tried")
+  reply = session.type("get to the green with three biscuits")
+  expect not reply.contains("never tried")
+  expect reply.contains("only tried \"go to the green\" in the High Street in other circumstances.")
 }
