@@ -14,6 +14,7 @@ import ./shortcut { is_familiar, tried, typed }
 import ./situation { Condition, Situation, describe }
 import ./summary
 import ./village/scenery
+import ./village/village
 
 pub type Session {
   pub readonly game: Game,
@@ -76,16 +77,16 @@ spec fn obeys(was: Session, now: Session, order: Command) -> Bool {
     :ask(_) | :nothing => now == was
     :quit => now.game == was.game and now.is_over
     :act(action) => takes_step(was, now, action)
-    :wait(minutes) => now.game == waited(was.game, minutes)
+    :wait(minutes) => now == Session { ..was, game: waited(was.game, minutes) }
     :skip_to(goal) => skips_to(was, now, goal)
     :again => if was.last_goal is some(goal) { skips_to(was, now, goal) } else { now == was }
   }
 }
 
-// Only winning ends the game.
+// Only winning ends the game. What "again" and "steps" refer to stays as it was.
 spec fn takes_step(was: Session, now: Session, action: Action) -> Bool {
   (game, turn) = tried(was.game, action)
-  now.game == game and now.is_over == (was.is_over or turn?.end == :won)
+  now == Session { ..was, game, is_over: was.is_over or turn?.end == :won }
 }
 
 // A wait runs its full length, unless the morning ends first.
@@ -138,14 +139,16 @@ fn Session.act(edit self, edit page: Page, action: Action) {
 }
 
 fn Session.wait(edit self, edit page: Page, minutes: Int) {
-  claim @game == waited(old @game, minutes)
+  claim self == Session { ..old self, game: waited(old @game, minutes) }
 
   page.say("Norris waits.")
   morning = @game.memory.morning
   for done in 0..minutes {
     invariant @game.memory.morning == morning and keeps_all(old @game.memory, @game.memory)
+    invariant self == Session { ..old self, game: @game }
     invariant waited(@game, minutes - done) == waited(old @game, minutes)
 
+    proof village.only_the_sausage_wins()
     @act(edit page, :wait)
     if @game.memory.morning != morning { return }
   }

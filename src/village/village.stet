@@ -27,6 +27,10 @@ pub proof fn rank_names_one_rule(one: Rule, other: Rule) {
   prove every at, rule in rules { rule.rank == at }
 }
 
+pub proof fn only_the_sausage_wins() {
+  claim every rule in rules { rule.outcome != :won or rule.action == :deliver(:sausage) }
+}
+
 // The places that are one step away, dogs and gates permitting.
 pub fn exits(from: Place) -> List<Place> {
   Place.all.filter(to => rules.any(rule => rule.place == from and rule.action == :go(to)))
