@@ -10,7 +10,18 @@
   has never seen. A pleasant one halts a shortcut too.
 - **Can the loop end?** The spec doesn't say. Here it ends, and so does the program, when the
   sausage is handed over in the church porch by nine.
-- **Does his memory outlive the program?** The spec asks for no saving, so it doesn't.
+- **Does his memory outlive the program?** The spec asks for no saving, so it doesn't. "Quit", "exit"
+  and "q" lose it without asking.
+- **Should "get the ball" be a shortcut in the garden too?** There it's a single step, so Duchess
+  corners him even if he knows to feed her first, as he would from anywhere else. It could be a
+  shortcut whenever he knows a route, and a step otherwise.
+- **Has a step "worked" if it ran past nine?** Here it has, so a shortcut may use a walk that has
+  only ever ended with Vesper cornering him. It could count only once he has finished it in time.
+- **May he spend a biscuit just to pass a minute?** He does, if he has never waited and knows no
+  other way to be there at the time asked. He could refuse, and say that he has never tried waiting.
+- **Which experiment should he suggest?** He names an untried step that could lead to a route, but
+  not always the obvious one. Asked for the High Street at 8:20, he may suggest waiting at the post
+  office, and not in the street.
 
 ## Rules that must always hold
 

@@ -43,8 +43,9 @@ These hold for whatever a line is read as, all the way up to `Session.reply`, wh
 
 **Shortcuts**
 
-- Each step of a shortcut is one that he has taken before, in that place, under circumstances that
-  hold now, and in front of every dog that's there.
+- Each step of a shortcut is one that he has taken before, in that place and in front of each dog
+  that's there, and the circumstances that mattered then hold now. Others, such as the time or
+  what's in his bag, may differ.
 - A shortcut leaves the game, memory included, just as taking its steps one by one would.
 - It halts at the first step that goes otherwise than he foresaw or shows him a new sight, and at no
   other. That's exactly the first step that teaches him a new rule or sight, so the same thing never
@@ -54,9 +55,10 @@ These hold for whatever a line is read as, all the way up to `Session.reply`, wh
 
 **His memory**
 
-- He foresees a step just when the highest-ranking lesson that fits left him standing, it would end
-  by nine, and each dog that he expects there has seen him do it. He expects just the change that
-  the lesson records.
+- Of his lessons that fit a step, he goes by the one that `notes` lists first. He foresees the step
+  just when that lesson isn't a cornering or the win, the step would end by nine, and each dog that
+  he expects there has seen him do it. He expects just the change that the lesson records. A step
+  that only went wrong by running past nine counts as one that worked.
 - A step adds to his memory the rule that decided it, the dogs in view when it began, the place that
   it took him to, the sights in view afterwards and any dog that cornered him. It adds no others.
 - He never forgets any of those.
@@ -69,6 +71,7 @@ These hold for whatever a line is read as, all the way up to `Session.reply`, wh
 - A question, a line that isn't understood, an action that can't be done and a request with no route
   all leave the game as it was.
 - A typed wait runs its full length, unless he's cornered.
+- A step, a wait or a question never changes what `again` asks for.
 
 The proofs stop at the words: they say nothing of how a line is read, or of what's printed. They take
 `Situation.meets` as the meaning of a circumstance, and `dawn` and the village's lists as given. They
@@ -82,7 +85,10 @@ the planner's search to end, but that the program never panics is only tested.
   every rule can come up in play, and just feeding and throwing cost a biscuit or the ball.
 - What each circumstance means, and what he starts the morning with.
 - Which morning taught him a lesson, and how many times he has done it.
-- Reading commands, and all of the telling, including his excuses, the width of a line, and that
+- Reading commands. So a shortcut is only proved to end in the request as he read it, which he
+  repeats when he gets there. Whether a line is a shortcut or a single step is part of the reading:
+  in the garden, `get the ball` just picks it up, whatever he knows of Duchess.
+- All of the telling, including his excuses, the order of `notes`, the width of a line, and that
   typing what `steps` prints repeats the shortcut.
 - The program ends on a win, on `quit` and at the end of its input.
 
