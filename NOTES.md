@@ -10,8 +10,8 @@
   has never seen. A pleasant one halts a shortcut too.
 - **Can the loop end?** The spec doesn't say. Here it ends, and so does the program, when the
   sausage is handed over in the church porch by nine.
-- **Does his memory outlive the program?** The spec asks for no saving, so it doesn't. "Quit", "exit"
-  and "q" lose it without asking.
+- **Does his memory outlive the program?** The spec asks for no saving, so it doesn't. "Quit",
+  "exit" and "q" lose it without asking.
 - **Should "get the ball" be a shortcut in the garden too?** There it's a single step, so Duchess
   corners him even if he knows to feed her first, as he would from anywhere else. It could be a
   shortcut whenever he knows a route, and a step otherwise.
