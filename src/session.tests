@@ -224,3 +224,28 @@ test "he doesn't deny the walk that he made a moment ago" {
   expect not reply.contains("never tried")
   expect reply.contains("only tried \"go to the green\" in the High Street in other circumstances.")
 }
+
+const to_garden = "{to_green}; open gate; garden"
+
+test "in the garden, \"get the ball\" feeds Duchess first once he knows to" {
+  var session = Session.new()
+  _ = session.type("{to_garden}; feed duchess; take the ball; whistle; get to the garden")
+  expect session.type("get the ball").starts_with(
+    """
+      Norris shuts his eyes, and falls back on morning 1. 'I paid tribute to Duchess, and stole
+      Duchess's ball. So here I am, with the ball.
+      """.replace("\n", " ")
+  )
+  status = "[Morning 2, 8:10, the garden, 1 biscuit]"
+  expect session.type("steps")
+    == "His last shortcut was the same as typing: give Duchess a biscuit take the ball {status}"
+  expect session.type("get the ball")
+    == "'I am with the ball,' says Norris. 'This is it. This is what it's like.' {status}"
+}
+
+test "a first \"get the ball\" is a single step, and \"take the ball\" always is" {
+  var session = Session.new()
+  expect session.type("{to_garden}; feed duchess; get the ball")
+    .starts_with("The ball goes into the mailbag.")
+  expect session.type("whistle; get to the garden; take the ball").contains("Cornered by Duchess")
+}
