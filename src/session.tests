@@ -249,3 +249,30 @@ test "a first \"get the ball\" is a single step, and \"take the ball\" always is
     .starts_with("The ball goes into the mailbag.")
   expect session.type("whistle; get to the garden; take the ball").contains("Cornered by Duchess")
 }
+
+test "\"get\" takes any way that he knows to a thing, wherever he is, and \"take\" never does" {
+  set_time_limit(120s)
+  steps = to_porch.replace("get the", "take the").split(';').map(step => "{step}")
+  var session = Session.new()
+  _ = session.type("{steps[..each(0..=steps.size)].join(";")}; whistle")
+  for step in steps {
+    _ = session.type(step)
+    reach = Reach(session.game.memory, session.game.now)
+    for thing in Thing.all {
+      var getting = copy session, taking = copy session
+      _ = getting.reply("get {thing.title}")
+      _ = taking.reply("take {thing.title}")
+      grabbed = tried(session.game, :pick_up(thing)).0
+      expect taking.game == grabbed and taking.last_goal is none
+
+      goal = [Condition.so(thing.is_carried)]
+      if reach.route(goal) is some(route) {
+        var skipping = copy session.game
+        _ = shortcut.follow(edit skipping, route)
+        expect getting.game == skipping and getting.last_goal == goal
+      } else {
+        expect getting.game == grabbed
+      }
+    }
+  }
+}
