@@ -12,9 +12,6 @@
   sausage is handed over in the church porch by nine.
 - **Does his memory outlive the program?** The spec asks for no saving, so it doesn't. "Quit",
   "exit" and "q" lose it without asking.
-- **Should "get the ball" be a shortcut in the garden too?** There it's a single step, so Duchess
-  corners him even if he knows to feed her first, as he would from anywhere else. It could be a
-  shortcut whenever he knows a route, and a step otherwise.
 - **Has a step "worked" if it ran past nine?** Here it has, so a shortcut may use a walk that has
   only ever ended with Vesper cornering him. It could count only once he has finished it in time.
 - **May he spend a biscuit just to pass a minute?** He does, if he has never waited and knows no
@@ -34,6 +31,7 @@
 6. If his experience holds a way to what I asked for, he finds it. If it doesn't, asking costs
    nothing.
 7. The morning can be won, and each of the eleven dogs can corner him.
+8. If he knows a way to get a thing, asking him to get it takes that way, wherever he's standing.
 
 ## Other rules
 
@@ -59,8 +57,9 @@
 - "Or" is only understood after "without" or "no", and there it means "nor". "Without" also covers
   a list of things, until a "with", a "but" or anything that isn't a thing. "No" doesn't, so "no
   ball and a biscuit" asks for a biscuit.
-- "Go to" a place is a single step, and "get to" is a shortcut. "Get" a thing is a single step only
-  where the sausage or the ball is kept.
+- "Go to" a place is a single step, and "get to" is a shortcut. "Take" a thing is always a single
+  step. "Get" a thing is one only where the sausage or the ball is kept, when he hasn't got it and
+  knows no route to it from there.
 - What he gives goes to the one who's named, or is refused. A ball that he throws goes to whoever
   runs after it.
 - A typed wait runs its full length, whatever he sees, unless he's cornered.

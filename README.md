@@ -52,6 +52,8 @@ These hold for whatever a line is read as, all the way up to `Session.reply`, wh
   surprises him twice. If it doesn't halt, it ends where you asked.
 - If he foresees any route to what you asked for, he sets off on the best: the one that ends
   soonest, then has the fewest feeds and throws, then has the fewest steps other than waits.
+- That goes for `get the ball` in the garden and `get the sausage` in the butcher's too. They're a
+  single step just when he hasn't got the thing and foresees no route to it.
 
 **His memory**
 
@@ -86,8 +88,8 @@ the planner's search to end, but that the program never panics is only tested.
 - What each circumstance means, and what he starts the morning with.
 - Which morning taught him a lesson, and how many times he has done it.
 - Reading commands. So a shortcut is only proved to end in the request as he read it, which he
-  repeats when he gets there. Whether a line is a shortcut or a single step is part of the reading:
-  in the garden, `get the ball` just picks it up, whatever he knows of Duchess.
+  repeats when he gets there. Telling `get the ball` from `take the ball`, which is always a single
+  step, is part of the reading.
 - All of the telling, including his excuses, the order of `notes`, the width of a line, and that
   typing what `steps` prints repeats the shortcut.
 - The program ends on a win, on `quit` and at the end of its input.

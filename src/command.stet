@@ -9,6 +9,7 @@ pub type Command =
   | act(Action)
   | wait(minutes: Int)
   | skip_to(goal: List<Condition>)
+  | get_here(Thing)  // a shortcut if he knows a route, and otherwise a single step
   | again
   | ask(Question)
   | quit
@@ -54,7 +55,7 @@ fn read_command(edit words: Words, context: Context) -> Command {
   if words.read("get, fetch, reach, skip, be") {
     goal = request.read_goal(edit words)
     return if thing_to_hand(goal, context.place) is some(thing) {
-      :act(:pick_up(thing))
+      :get_here(thing)
     } else {
       :skip_to(goal)
     }
@@ -77,7 +78,7 @@ fn read_command(edit words: Words, context: Context) -> Command {
   :act(read_handling(edit words, context))
 }
 
-// "Get the ball" is a single step if he's standing where the ball is kept.
+// The thing that's kept here, if it's all that he's asked for.
 fn thing_to_hand(goal: [Condition], place: Place) -> Thing? {
   match (goal, place) {
     ([:so(:has_ball)], :garden) => :ball

@@ -37,10 +37,10 @@ test "a named situation is a shortcut, and a bare place or thing is a step" {
   expect in_street("go to the green") == :act(:go(:green))
   expect in_street("get the ball") == :skip_to([:so(:has_ball)])
   expect parse("get the ball", Context { place: :garden, minute: 490, dogs: [] })
-    == :act(:pick_up(:ball))
+    == :get_here(:ball)
   expect in_street("get the sausage") == :skip_to([:so(:has_sausage)])
   expect parse("get the sausage", Context { place: :butchers, minute: 501, dogs: [] })
-    == :act(:pick_up(:sausage))
+    == :get_here(:sausage)
 }
 
 test in_alley {

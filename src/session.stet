@@ -54,6 +54,7 @@ pub fn Session.reply(edit self, line: Str) -> Page {
     :act(action) => @act(edit page, action)
     :wait(minutes) => @wait(edit page, minutes)
     :skip_to(goal) => @skip_to(edit page, goal)
+    :get_here(thing) => @get_here(edit page, thing)
     :again => if @last_goal is some(goal) {
       @skip_to(edit page, goal)
     } else {
@@ -79,6 +80,7 @@ spec fn obeys(was: Session, now: Session, order: Command) -> Bool {
     :act(action) => takes_step(was, now, action)
     :wait(minutes) => now == Session { ..was, game: waited(was.game, minutes) }
     :skip_to(goal) => skips_to(was, now, goal)
+    :get_here(thing) => gets(was, now, thing)
     :again => if was.last_goal is some(goal) { skips_to(was, now, goal) } else { now == was }
   }
 }
@@ -105,6 +107,16 @@ spec fn skips_to(was: Session, now: Session, goal: [Condition]) -> Bool {
     } else {
       is_shortcut(was.game, now.last_steps, now.game, goal)
     }
+}
+
+// If he has the thing or knows a way to it, that's a request like any other. If not, he just tries.
+spec fn gets(was: Session, now: Session, thing: Thing) -> Bool {
+  goal: List<Condition> = [:so(thing.is_carried)]
+  if was.game.now.is_so(thing.is_carried) or has_route(was.game.memory, was.game.now, goal) {
+    skips_to(was, now, goal)
+  } else {
+    takes_step(was, now, :pick_up(thing))
+  }
 }
 
 // These steps begin the best route, typing them gives the same game, and they go on until they
@@ -174,6 +186,17 @@ fn Session.skip_to(edit self, edit page: Page, goal: [Condition]) {
   prove @last_steps == route[..journey.turns.size]
   summary.tell(edit page, journey, goal, @game, mood: @shortcuts_taken)
   @shortcuts_taken += 1
+}
+
+fn Session.get_here(edit self, edit page: Page, thing: Thing) {
+  claim gets(old self, self, thing)
+
+  goal: List<Condition> = [:so(thing.is_carried)]
+  if Reach(@game.memory, @game.now).route(goal) is none {
+    @act(edit page, :pick_up(thing))
+  } else {
+    @skip_to(edit page, goal)
+  }
 }
 
 fn Session.answer(self, edit page: Page, question: Question) {
