@@ -276,3 +276,28 @@ test "\"get\" takes any way that he knows to a thing, wherever he is, and \"take
     }
   }
 }
+
+test "if waiting where he's asked to be would do, that's the experiment that he names" {
+  var session = Session.new()
+  expect session.type("wait; street; get to the street at 8:20")
+    == """
+      'Not from here. From a fresh morning I could do it by 8:20. Mind you, I've never tried "wait" in
+      the High Street.' ("whistle" gives this one up, and then "again" asks again.) [Morning 1, 8:03,
+      the High Street, 3 biscuits]
+      """.replace("\n", " ")
+
+  session = Session.new()
+  expect session.type("street; whistle; get to the street at 8:20")
+    == """
+      'I can be in the High Street at 8:02, but I don't know how to do it at 8:20. Mind you, I've
+      never tried "wait" in the High Street.' [Morning 2, 8:00, the post office, 3 biscuits]
+      """.replace("\n", " ")
+}
+
+test "he suggests waiting with Major there, if he has only waited during his breakfast" {
+  var session = Session.new()
+  _ = session.type("wait until 8:18; street; wait; whistle; street")
+  expect session.type("get to the street at 8:10").contains(
+    "8:10. Mind you, I've only tried \"wait\" in the High Street in other circumstances.'"
+  )
+}
