@@ -16,9 +16,6 @@
   only ever ended with Vesper cornering him. It could count only once he has finished it in time.
 - **May he spend a biscuit just to pass a minute?** He does, if he has never waited and knows no
   other way to be there at the time asked. He could refuse, and say that he has never tried waiting.
-- **Which experiment should he suggest?** He names an untried step that could lead to a route, but
-  not always the obvious one. Asked for the High Street at 8:20, he may suggest waiting at the post
-  office, and not in the street.
 
 ## Rules that must always hold
 
@@ -32,6 +29,7 @@
    nothing.
 7. The morning can be won, and each of the eleven dogs can corner him.
 8. If he knows a way to get a thing, asking him to get it takes that way, wherever he's standing.
+9. A hint takes no time and teaches him nothing.
 
 ## Other rules
 
@@ -48,6 +46,9 @@
   with the fewest steps other than waits. He puts off waiting. A biscuit and the ball each count as
   one thing given away, and delivering the letter doesn't count.
 - He leaves out any step that he has seen no need for, such as shutting a gate behind him.
+- If a request names a place, and he has no route from where he stands but would have one if he
+  could wait in that place, in front of any dog, then that wait is his hint. It replaces any other,
+  and it's the only one that follows "Not from here".
 - In a request, "by" and "from" include the minute named, "before" and "after" don't, and "at" is
   exact. "Two biscuits" means at least two. A word that he doesn't know refuses the whole request.
 - "From 8:20 to 8:24" is a span, with both ends in it. A time in words comes first, though, so "from

@@ -33,7 +33,8 @@ After `go to the High Street`, `give Pickle a biscuit`, `go to the green` and `w
 
 Two things that each worked may not work together. At the first thing that's new to him, the
 shortcut stops and you have control again. He remembers that too, and plans around it next time. If
-he knows no route, he says what's missing, and no time passes.
+he knows no route, he says what's missing, and no time passes. He may hint at an experiment, but a
+hint is only a guess: it may not work, and there may be a better one.
 
 test/walkthrough.txt is a whole game, and so a spoiler.
 
@@ -71,7 +72,7 @@ These hold for whatever a line is read as, all the way up to `Session.reply`, wh
 - Being cornered, and nothing else, starts a new morning, and it starts exactly as the first did. A
   step that would end after nine gets him cornered by Vesper.
 - A question, a line that isn't understood, an action that can't be done and a request with no route
-  all leave the game as it was.
+  all leave the game as it was. So a hint takes no time and teaches him nothing.
 - A typed wait runs its full length, unless he's cornered.
 - A step, a wait or a question never changes what `again` asks for.
 
@@ -94,8 +95,8 @@ the planner's search to end, but that the program never panics is only tested.
   typing what `steps` prints repeats the shortcut.
 - The program ends on a win, on `quit` and at the end of its input.
 
-Foresight, routes and shortcuts are also compared, over random play, with a plain diary of his
-mornings that's kept apart from his memory (src/diary.tests).
+Foresight, routes, shortcuts and the hint to wait are also compared, over random play, with a plain
+diary of his mornings that's kept apart from his memory (src/diary.tests).
 
 ## The code
 

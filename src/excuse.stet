@@ -9,16 +9,21 @@ import ./situation { Change, Condition, Situation, clock, dawn, describe }
 // Only for a goal that isn't within `here`, which is his reach from where he stands.
 pub fn no_route(memory: Memory, now: Situation, here: Reach, goal: [Condition]) -> Text {
   fresh = Reach(memory, dawn())
+  wait = missing_wait(memory, now, goal)
   if fresh.best(goal) is some(end) {
     return """
-      'Not from here. From a fresh morning I could do it by {clock(end.minute)}.' ("whistle" gives
-      this one up, and then "again" asks again.)
+      'Not from here. From a fresh morning I could do it by {clock(end.minute)}.{hint(memory, wait)}'
+      ("whistle" gives this one up, and then "again" asks again.)
       """
   }
 
-  step = missing_step(memory, now, goal) else missing_step(memory, dawn(), goal)
-  hint = step.map(((place, action)) => " Mind you, {admission(memory, place, action)}.")
-  "'{shortfall(here, fresh, goal)}{hint else ""}'"
+  step = wait else missing_step(memory, now, goal) else missing_step(memory, dawn(), goal)
+  "'{shortfall(here, fresh, goal)}{hint(memory, step)}'"
+}
+
+fn hint(memory: Memory, step: (Place, Action)?) -> Text {
+  (place, action) = step else return ""
+  " Mind you, {admission(memory, place, action)}."
 }
 
 // A step that he can't foresee may still be one that he has taken, with Pickle fed, say.
@@ -30,6 +35,15 @@ fn admission(memory: Memory, place: Place, action: Action) -> Text {
     "I've never tried {step}"
   }
 }
+
+// A wait in the place that the goal names, if that's all that he lacks from where he stands.
+fn missing_wait(memory: Memory, now: Situation, goal: [Condition]) -> (Place, Action)? {
+  place = try Place.all.first_where(place => goal.has(:at(place)))
+  if Reach(memory.supposing_any_dog(waiting(place)), now).best(goal) is none { return none }
+  (place, :wait)
+}
+
+fn waiting(place: Place) -> Rule { Rule { place, action: :wait, outcome: :goes_on(Change {}) } }
 
 // Finds an untried step that the goal hinges on. Guesses are given up one by one until there's no
 // route left, and the last to go is the answer.
@@ -46,7 +60,7 @@ fn missing_step(memory: Memory, start: Situation, goal: [Condition]) -> (Place, 
 
 // That he could wait anywhere that he has been, and walk back any way that he has come.
 fn obvious_guesses(memory: Memory) -> List<Rule> {
-  waits = memory.places.map(place => Rule { place, action: :wait, outcome: :goes_on(Change {}) })
+  waits = memory.places.map(place => waiting(place))
   waits + memory.lessons.filter_map(lesson => way_back(lesson.rule))
 }
 

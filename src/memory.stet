@@ -216,3 +216,15 @@ pub fn Memory.supposing(self, guesses: [Rule]) -> Memory {
 
   hopeful
 }
+
+// Likewise for one guess. If he has taken that step, his own lesson would outrank the guess, so
+// it's the lesson that is supposed to hold in front of any dog.
+pub fn Memory.supposing_any_dog(self, guess: Rule) -> Memory {
+  lesson = @lessons.first_where(known => {
+    known.rule.place == guess.place and known.rule.action == guess.action
+  }) else return @supposing([guess])
+
+  var hopeful = self
+  _ = hopeful.learn(lesson.rule, Dog.all)
+  hopeful
+}
