@@ -301,3 +301,20 @@ test "he suggests waiting with Major there, if he has only waited during his bre
     "8:10. Mind you, I've only tried \"wait\" in the High Street in other circumstances.'"
   )
 }
+
+test "a step that he repeats takes one clause" {
+  var session = Session.new()
+  expect session.type("street; pat major; whistle; get to the street at 8:15").contains(
+    "'I trudged to the High Street, and read Major's disc 13 times running (that's 14 times now). So"
+  )
+  expect session.type("get to the street at 8:17")
+    .contains("'I read Major's disc twice running (that's 16 times now). So here I am")
+  expect session.reply("steps").lines.filter(line => line.starts_with("  "))
+    == ["  pat Major", "  pat Major"]
+}
+
+test "walking up and down names each place once" {
+  var session = Session.new()
+  expect session.type("street; office; whistle; get to the post office at 8:12")
+    .contains("'I trudged to the post office by way of the High Street and the post office. So")
+}
