@@ -46,6 +46,9 @@
   with the fewest steps other than waits. He puts off waiting. A biscuit and the ball each count as
   one thing given away, and delivering the letter doesn't count.
 - He leaves out any step that he has seen no need for, such as shutting a gate behind him.
+- In a summary, a step that's repeated straight away and told in the same words takes one clause,
+  with "twice running" or "13 times running". "By way of" names each place once, in the order first
+  passed, even if the walk ends there. `steps` still lists every step.
 - If a request names a place, and he has no route from where he stands but would have one if he
   could wait in that place, in front of any dog, then that wait is his hint. It replaces any other,
   and it's the only one that follows "Not from here".

@@ -65,25 +65,27 @@ fn sources(turns: [Turn]) -> Text {
 
 const gaits: List<Text> = ["trudged", "plodded", "tramped", "traipsed", "slogged"]
 
-// A stretch of waiting or of plain walking takes just one clause.
+// A repeated step, or a stretch of waiting or of plain walking, takes just one clause.
 fn clauses(turns: [Turn]) -> List<Text> {
+  runs = turns.chunks_by(turn => (turn.lesson.rule.action, turn.lesson.rule.recap[..]))
+  lasts = runs.map(run => run[run.size - 1])
+
   // He complains of the one thing that he has done most, and no more.
   sorest =
-    turns.find_max_by(turn => if turn.lesson.rule.recap == "" { 0 } else { turn.lesson.times })
+    lasts.find_max_by(turn => if turn.lesson.rule.recap == "" { 0 } else { turn.lesson.times })
   var told = List<Text>(), walked = List<Text>(), walks = 0
-  for at, turn in turns {
+  for at, turn in lasts {
     rule = turn.lesson.rule
     :standing(now) = turn.end else panic("a familiar step doesn't end the morning")
-    next = turns.get(at + 1)?.lesson.rule
+    next = lasts.get(at + 1)?.lesson.rule
     if rule.recap != "" {
+      deed = repeated(rule.recap, runs[at].size)
       is_sore = sorest == at and turn.lesson.times > 2
-      told.push(
-        if is_sore { "{rule.recap} (that's {turn.lesson.times} times now)" } else { rule.recap }
-      )
+      told.push(if is_sore { "{deed} (that's {turn.lesson.times} times now)" } else { deed })
     } else if rule.action == :wait {
-      if next?.action != :wait { told.push("stood about until {clock(now.minute)}") }
+      told.push("stood about until {clock(now.minute)}")
     } else if next is some(following) and following.action is :go(_) and following.recap == "" {
-      walked.push(now.place.title)
+      walked.push_unique(now.place.title)
     } else {
       via = if walked.is_empty() { "" } else { " by way of {series(walked)}" }
       told.push("{gaits[walks % gaits.size]} to {now.place.title}{via}")
@@ -93,6 +95,14 @@ fn clauses(turns: [Turn]) -> List<Text> {
   }
 
   told
+}
+
+fn repeated(recap: Str, count: Int) -> Text {
+  match count {
+    1 => recap
+    2 => "{recap} twice running"
+    else => "{recap} {count} times running"
+  }
 }
 
 const openers: List<Text> = ["I", "Then I", "I", "After that I"]
