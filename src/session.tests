@@ -318,3 +318,12 @@ test "walking up and down names each place once" {
   expect session.type("street; office; whistle; get to the post office at 8:12")
     .contains("'I trudged to the post office by way of the High Street and the post office. So")
 }
+
+test "on the bridge, \"the dachshund\" could be either of them" {
+  var session = Session.new()
+  _ = session.type("{to_green}; lane; bridge")
+  before = copy session
+  expect session.type(each("feed the dachshund", "pat the dachshund"))
+    == "Say which: Salt or Pepper."
+  expect session == before
+}
