@@ -1,3 +1,4 @@
+import ./names { Fact }
 import ./situation { Situation, dawn }
 import ./village/scenery
 import ./village/village
@@ -111,6 +112,40 @@ test "whatever is given goes to the one who was named, or else to nobody" {
 
         expect given == if is_wanted { some(("{gift}", "{meant}")) } else { none }
       }
+    }
+  }
+}
+
+// What a line is read as, or else what he's told.
+type Reading = command(Command) | puzzled(Text)
+
+fn reading(line: Str, context: Context) -> Reading {
+  order = parse(line, context) catch puzzled { return :puzzled(puzzled.message) }
+  :command(order)
+}
+
+test "a breed means the one such dog that's there, and he's asked which if there are more" {
+  var now = Situation { ..dawn(), place: each(Place.all), minute: 510 }
+  now.facts[Int(Fact.sheep_loose)] = each(false, true)
+  context = Context { place: now.place, minute: now.minute, dogs: scenery.dogs_in_view(now) }
+  forms: List<Text> = [
+    "pat #",
+    "feed #",
+    "give # a biscuit",
+    "give a dog biscuit to #",
+    "give # the ball",
+  ] + ["throw the ball for #", "give the letter to #", "give # the sausage"]
+  for dog in Dog.all {
+    kin = Dog.all.filter(other => other.breed == dog.breed)
+    here = kin.filter(other => context.dogs.has(other))
+    for form in forms {
+      expected = if here.size > 1 {
+        Reading.puzzled("Say which: {here.map(other => other.title).join(" or ")}.")
+      } else {
+        reading(form.replace("#", (here.first() else kin[0]).title), context)
+      }
+
+      expect reading(form.replace("#", "the {dog.breed}"), context) == expected
     }
   }
 }
