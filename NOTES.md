@@ -66,6 +66,8 @@
   knows no route to it from there.
 - What he gives goes to the one who's named, or is refused. A ball that he throws goes to whoever
   runs after it.
+- With Salt and Pepper both there, "the dachshund" gets "Say which: Salt or Pepper." Anywhere else,
+  he says that Salt isn't there.
 - A typed wait runs its full length, whatever he sees, unless he's cornered.
 - The program prints only whole lines, of at most 78 characters, so there's no prompt. A blank line
   ends each reply. It exits with 0 on a win, on "quit" and at the end of its input.

@@ -104,7 +104,7 @@ fn read_wait(edit words: Words, now: Int) -> Command {
 fn read_handling(edit words: Words, context: Context) -> Action {
   if words.read("open") { return :open(read_gate(edit words, context.place)) }
   if words.read("shut, close") { return :shut(read_gate(edit words, context.place)) }
-  if words.read("pat, pet, stroke") { return :pat(choose_dog(read_dog(edit words), context)) }
+  if words.read("pat, pet, stroke") { return :pat(choose_dog(read_dogs(edit words), context)) }
   if words.read("knock, knock on door, knock at door") { return :deliver(:letter) }
   read_giving(edit words, context)
 }
@@ -123,7 +123,7 @@ fn read_giving(edit words: Words, context: Context) -> Action {
     fail words.puzzled()
   }
 
-  if recipient is none | some(:dog(none)) and words.read("to, for, at") {
+  if recipient is none | some(:dog([])) and words.read("to, for, at") {
     recipient = read_recipient(edit words) else recipient
   }
 
@@ -131,9 +131,9 @@ fn read_giving(edit words: Words, context: Context) -> Action {
     fail Puzzled { message: "Miss Pym accepts nothing but her letters." }
   }
 
-  named = if recipient is some(:dog(dog)) { dog } else { none }
+  named: List<Dog> = if recipient is some(:dog(dogs)) { dogs } else { [] }
   gift = thing else return :feed(choose_dog(named, context))
-  if named is not none { _ = choose_dog(named, context) }
+  if not named.is_empty() { _ = choose_dog(named, context) }
   if gift == :ball {
     // A ball that's thrown goes to whoever runs after it.
     if not is_throwing and recipient is some(:dog(_)) {
@@ -153,15 +153,15 @@ fn read_giving(edit words: Words, context: Context) -> Action {
   :deliver(gift)
 }
 
-// `dog(none)` is "the dog".
-type Recipient = miss_pym | dog(Dog?)
+// `dog` has each dog that the name fits, or none for "the dog".
+type Recipient = miss_pym | dog(List<Dog>)
 
 // Returns none for "him" and "her" too.
 fn read_recipient(edit words: Words) -> Recipient? {
   if words.read("him, her") { return none }
   if words.read("miss pym") { return :miss_pym }
-  if words.read("dog") { return :dog(none) }
-  :dog(try words.read_dog())
+  if words.read("dog") { return :dog([]) }
+  :dog(try words.read_dogs())
 }
 
 fn read_gate(edit words: Words, place: Place) -> Gate {
@@ -178,25 +178,18 @@ pub table gate_at(place: Place) -> Gate? {
   else              => none
 }
 
-// Returns none for "the dog" too.
-fn read_dog(edit words: Words) -> Dog? {
-  if words.read("dog, him, her") { none } else { words.read_dog() }
+// Returns no dogs for "the dog" too.
+fn read_dogs(edit words: Words) -> List<Dog> {
+  if words.read("dog, him, her") { [] } else { words.read_dogs() else [] }
 }
 
-fn choose_dog(named: Dog?, context: Context) -> Dog {
-  if named is some(dog) {
-    if not context.dogs.has(dog) {
-      fail Puzzled { message: "{dog.title} isn't here, for once." }
-    }
-
-    return dog
-  }
-
-  match context.dogs {
-    [] => fail Puzzled { message: "There's no dog here. He savours it." }
+// If no dog is named, it may be any that's here.
+fn choose_dog(named: [Dog], context: Context) -> Dog {
+  here = context.dogs.filter(dog => named.is_empty() or named.has(dog))
+  match here {
+    [] if named.is_empty() => fail Puzzled { message: "There's no dog here. He savours it." }
+    [] => fail Puzzled { message: "{named[0].title} isn't here, for once." }
     [only] => only
-    else => fail Puzzled {
-      message: "Say which: {context.dogs.map(dog => dog.title).join(" or ")}.",
-    }
+    else => fail Puzzled { message: "Say which: {here.map(dog => dog.title).join(" or ")}." }
   }
 }

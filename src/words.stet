@@ -113,9 +113,11 @@ pub fn Words.read_thing(edit self) -> Thing? {
   none
 }
 
-pub fn Words.read_dog(edit self) -> Dog? {
+// Returns each dog that the name fits, since a breed may have more than one.
+pub fn Words.read_dogs(edit self) -> List<Dog>? {
   for dog in Dog.all {
-    if @read("{dog.name}, {dog.breed.lower_ascii()}") { return dog }
+    if @read(dog.name) { return [dog] }
+    if @read(dog.breed.lower_ascii()) { return Dog.all.filter(other => other.breed == dog.breed) }
   }
 
   none

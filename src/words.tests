@@ -49,7 +49,7 @@ test "everything can be called by its title" {
 
   for dog in Dog.all {
     var words = Words(dog.title)
-    expect words.read_dog() == dog and words.is_done()
+    expect words.read_dogs() == [dog] and words.is_done()
   }
 }
 
