@@ -327,3 +327,12 @@ test "on the bridge, \"the dachshund\" could be either of them" {
     == "Say which: Salt or Pepper."
   expect session == before
 }
+
+test "looking at the map or the docket shows it, and looking at the bridge shows the scene" {
+  var session = Session.new()
+  _ = session.type("{to_green}; lane; bridge")
+  expect session.type("look at the map").starts_with("Where he has been, and where the ways lead.")
+  expect session.type("examine the docket")
+    .starts_with("He has the letter and 2 biscuits. The docket says: COLLECT one sausage")
+  expect session.type("look at the bridge").starts_with("THE BRIDGE A packhorse bridge")
+}
