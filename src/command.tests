@@ -149,3 +149,20 @@ test "a breed means the one such dog that's there, and he's asked which if there
     }
   }
 }
+
+test "looking at what he can consult is asking for it, and anything else shows the scene" {
+  verb = each("look at", "examine", "x")
+  papers: List<Text> = ["map", "notes", "bag", "docket"]
+  names = Question.all.map(question => question.aliases)
+    + Place.all.map(place => place.aliases)
+    + Thing.all.map(thing => thing.aliases)
+    + Dog.all.map(dog => dog.title)
+  for name in names.join(",").split(',') {
+    for article in ["", "the", "his"] {
+      expect in_street("{verb} {article} {name}")
+        == if papers.has(name.trim()) { in_street(name) } else { :ask(:look) }
+    }
+  }
+
+  expect in_street(verb) == :ask(:look) and in_street("{verb} the bag of coal") == :ask(:look)
+}
