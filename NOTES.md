@@ -68,6 +68,8 @@
   runs after it.
 - With Salt and Pepper both there, "the dachshund" gets "Say which: Salt or Pepper." Anywhere else,
   he says that Salt isn't there.
+- "Look at", "examine" or "x", followed by just "the map", "the notes", "the bag" or "the docket",
+  answers as that word does alone. Anything else shows the scene, even "the dogs" or "the journal".
 - A typed wait runs its full length, whatever he sees, unless he's cornered.
 - The program prints only whole lines, of at most 78 characters, so there's no prompt. A blank line
   ends each reply. It exits with 0 on a win, on "quit" and at the end of its input.

@@ -38,12 +38,7 @@ pub fn parse(line: Str, context: Context) -> Command {
 }
 
 fn read_command(edit words: Words, context: Context) -> Command {
-  // There's no more to see than `look` shows, so it doesn't matter what he's to look at.
-  if words.read("look at, examine, x") {
-    words.skip_rest()
-    return :ask(:look)
-  }
-
+  if words.read("look at, examine, x") { return :ask(read_looked_at(edit words)) }
   for question in Question.all {
     if words.read(question.aliases) { return :ask(question) }
   }
@@ -76,6 +71,23 @@ fn read_command(edit words: Words, context: Context) -> Command {
 
   if words.read_place() is some(place) { return :act(:go(place)) }
   :act(read_handling(edit words, context))
+}
+
+// Of anything but these, there's no more to see than `look` shows.
+fn read_looked_at(edit words: Words) -> Question {
+  question: Question = if words.read("map") {
+    :map
+  } else if words.read("notes") {
+    :notes
+  } else if words.read("bag, docket") {
+    :bag
+  } else {
+    :look
+  }
+
+  if words.is_done() { return question }
+  words.skip_rest()
+  :look
 }
 
 // The thing that's kept here, if it's all that he's asked for.
