@@ -336,3 +336,9 @@ test "looking at the map or the docket shows it, and looking at the bridge shows
     .starts_with("He has the letter and 2 biscuits. The docket says: COLLECT one sausage")
   expect session.type("look at the bridge").starts_with("THE BRIDGE A packhorse bridge")
 }
+
+test "he repeats what he's to be without with an \"or\"" {
+  var session = Session.new()
+  expect session.type("street; whistle; get to the street without the ball or the sausage")
+    .contains("So here I am, in the High Street without the ball or the sausage. I used to")
+}
