@@ -144,3 +144,32 @@ test "any situation that the game prints reads back as itself" (seed: u32) {
   goal.insert(rng.below(goal.size + 1), :at(Place.all[rng.below(Place.all.size)]))
   expect goal_in(describe(goal)) == goal
 }
+
+test "things to be without are joined by \"or\", and read back the same whatever is beside them" {
+  first = each(Item.all)
+  var neighbours: List<List<Condition>> = [[], [:from(500), :by(500)], [:from(500)], [:by(530)]]
+  for place in Place.all { neighbours.push([:at(place)]) }
+  for fact in Fact.all {
+    if not Item.all.any(item => item.wanted == :so(fact)) {
+      neighbours.append([[:so(fact)], [:not_so(fact)]])
+    }
+  }
+
+  for second in Item.all.filter(item => item != first) {
+    pair: List<Condition> = [first.denied, second.denied]
+    said = "{first.denied.phrase()} or {second.denied.phrase().trim_prefix("without ")}"
+    expect describe(pair) == said
+    others = Item.all.filter(item => item != first and item != second)
+    for third in others {
+      three = pair + [third.denied]
+      expect describe(three) == "{said} or {third.denied.phrase().trim_prefix("without ")}"
+      expect goal_in(describe(three)) == three
+    }
+
+    for other in neighbours + others.map(item => List.filled(1, item.wanted)) {
+      for goal in [other + pair, pair + other, [first.denied] + other + [second.denied]] {
+        expect goal_in(describe(goal)) == goal
+      }
+    }
+  }
+}
