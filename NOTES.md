@@ -61,6 +61,8 @@
 - "Or" is only understood after "without" or "no", and there it means "nor". "Without" also covers
   a list of things, until a "with", a "but" or anything that isn't a thing. "No" doesn't, so "no
   ball and a biscuit" asks for a biscuit.
+- When he repeats a request, things that he's to be without, one after another, are joined by "or".
+  What he repeats means the same if it's typed back.
 - "Go to" a place is a single step, and "get to" is a shortcut. "Take" a thing is always a single
   step. "Get" a thing is one only where the sausage or the ball is kept, when he hasn't got it and
   knows no route to it from there.

@@ -117,10 +117,8 @@ pub fn describe(conditions: [Condition]) -> Text {
       phrases.push(
         if first == last { "at {clock(last)}" } else { "from {clock(first)} to {clock(last)}" }
       )
-    } else if is_with(condition)
-        and conditions.get(at - 1) is some(previous)
-        and is_with(previous) {
-      phrases.push("and {condition.phrase().trim_prefix("with ")}")
+    } else if conditions.get(at - 1) is some(previous) {
+      phrases.push(phrase_after(previous, condition))
     } else {
       phrases.push(condition.phrase())
     }
@@ -129,4 +127,14 @@ pub fn describe(conditions: [Condition]) -> Text {
   phrases.join(" ")
 }
 
-fn is_with(condition: Condition) -> Bool { condition.phrase().starts_with("with ") }
+// A second "with" in a row becomes "and", and a second "without" becomes "or".
+fn phrase_after(previous: Condition, condition: Condition) -> Text {
+  (before, phrase) = (previous.phrase(), condition.phrase())
+  for (word, joint) in [("with ", "and "), ("without ", "or ")] {
+    if before.starts_with(word) and phrase.strip_prefix(word) is some(rest) {
+      return "{joint}{rest}"
+    }
+  }
+
+  phrase
+}
