@@ -2,20 +2,8 @@
 
 ## Open questions about the spec
 
-- **When is a step one that he "has already experienced"?** If every detail had to match, nothing
-  could be spliced and nothing could surprise him. So it's the same action, in the same place, under
-  the circumstances that he has seen matter to it, and in front of no dog that he hasn't done it in
-  front of. The clock, the bag and faraway gates count only once he has seen them matter.
-- **What is a surprise?** A step that goes differently from how he remembers it, or a sight that he
-  has never seen. A pleasant one halts a shortcut too.
-- **Can the loop end?** The spec doesn't say. Here it ends, and so does the program, when the
-  sausage is handed over in the church porch by nine.
-- **Does his memory outlive the program?** The spec asks for no saving, so it doesn't. "Quit",
-  "exit" and "q" lose it without asking.
-- **Has a step "worked" if it ran past nine?** Here it has, so a shortcut may use a walk that has
-  only ever ended with Vesper cornering him. It could count only once he has finished it in time.
-- **May he spend a biscuit just to pass a minute?** He does, if he has never waited and knows no
-  other way to be there at the time asked. He could refuse, and say that he has never tried waiting.
+- **Should a time before 1:00 or after 23:59 be refused?** "After ten to one" is read as "from
+  0:51", and he repeats it so, but "0:51" isn't understood if it's typed back.
 
 ## Rules that must always hold
 
@@ -26,15 +14,23 @@
    exactly. What he remembers never changes what an action does.
 5. He never forgets, so the same thing never surprises him twice.
 6. If his experience holds a way to what I asked for, he finds it. If it doesn't, asking costs
-   nothing.
+   nothing, unless it's a "get" that counts as a single step (see below).
 7. The morning can be won, and each of the eleven dogs can corner him.
 8. If he knows a way to get a thing, asking him to get it takes that way, wherever he's standing.
 9. A hint takes no time and teaches him nothing.
 
 ## Other rules
 
-- A step may end at 9:00. If it ends later, he remembers it, but Vesper then corners him, wherever
-  he is. Handing over the sausage takes no time.
+- He has "experienced" a step if he has taken the same action, in the same place, under the
+  circumstances that he has seen matter to it, and in front of each dog that's there now. The clock,
+  the bag and faraway gates count only once he has seen them matter.
+- A "surprise" is a step that goes differently from how he remembers it, or a sight that he has
+  never seen. A pleasant one halts a shortcut too.
+- The loop ends, and so does the program, when the sausage is handed over in the church porch by
+  nine. Handing it over takes no time.
+- Nothing is saved. "Quit", "exit" and "q" lose his memory without asking.
+- A step may end at 9:00. If it ends later, Vesper corners him, wherever he is, but he remembers it
+  as a step that worked, and a shortcut may use it.
 - An action that can't be done, a question and a line that isn't understood take no time.
 - Living through a step teaches him all of its circumstances at once, such as both ends of Major's
   breakfast.
@@ -45,6 +41,7 @@
   to keep them. Of equally quick routes, he takes the one that gives least away, and then the one
   with the fewest steps other than waits. He puts off waiting. A biscuit and the ball each count as
   one thing given away, and delivering the letter doesn't count.
+- He spends a biscuit just to pass a minute, if he knows no other way to be there at the time asked.
 - He leaves out any step that he has seen no need for, such as shutting a gate behind him.
 - In a summary, a step that's repeated straight away and told in the same words takes one clause,
   with "twice running" or "13 times running". "By way of" names each place once, in the order first
@@ -62,14 +59,13 @@
   a list of things, until a "with", a "but" or anything that isn't a thing. "No" doesn't, so "no
   ball and a biscuit" asks for a biscuit.
 - When he repeats a request, things that he's to be without, one after another, are joined by "or".
-  What he repeats means the same if it's typed back.
+  What he repeats means the same if it's typed back, but see the open question.
 - "Go to" a place is a single step, and "get to" is a shortcut. "Take" a thing is always a single
   step. "Get" a thing is one only where the sausage or the ball is kept, when he hasn't got it and
   knows no route to it from there.
 - What he gives goes to the one who's named, or is refused. A ball that he throws goes to whoever
   runs after it.
-- With Salt and Pepper both there, "the dachshund" gets "Say which: Salt or Pepper." Anywhere else,
-  he says that Salt isn't there.
+- With Salt and Pepper both there, "the dachshund" gets "Say which: Salt or Pepper."
 - "Look at", "examine" or "x", followed by just "the map", "the notes", "the bag" or "the docket",
   answers as that word does alone. Anything else shows the scene, even "the dogs" or "the journal".
 - A typed wait runs its full length, whatever he sees, unless he's cornered.
