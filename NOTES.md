@@ -2,8 +2,9 @@
 
 ## Open questions about the spec
 
-- **Should a time before 1:00 or after 23:59 be refused?** "After ten to one" is read as "from
-  0:51", and he repeats it so, but "0:51" isn't understood if it's typed back.
+- **Should a win that couldn't be saved end the program?** A failed save lets play go on, but a win
+  ends it. For now he says that it couldn't be saved and ends, so the game reopens in the porch, or
+  wherever it was last saved.
 
 ## Rules that must always hold
 
@@ -18,6 +19,13 @@
 7. The morning can be won, and each of the eleven dogs can corner him.
 8. If he knows a way to get a thing, asking him to get it takes that way, wherever he's standing.
 9. A hint takes no time and teaches him nothing.
+10. Stopping and carrying on changes nothing. Wherever I break off, each later reply is word for
+    word what it would have been.
+11. However the program is stopped, the saved game still opens, with every step that I was shown,
+    unless I was told that it couldn't be saved.
+12. Saving never overwrites a file that isn't where this game is being kept.
+13. No file, however it was made, crashes the program.
+14. Neither a reply nor starting up gets slower just because a game has gone on for many mornings.
 
 ## Other rules
 
@@ -28,7 +36,16 @@
   never seen. A pleasant one halts a shortcut too.
 - The loop ends, and so does the program, when the sausage is handed over in the church porch by
   nine. Handing it over takes no time.
-- Nothing is saved. "Quit", "exit" and "q" lose his memory without asking.
+- All that follows "save" is the name, so "save my game" and "save anna." are refused, and "save
+  please" makes a game called "please".
+- A failed save is tried again by any line, even one that isn't understood. A blank line tries too,
+  but still gets no reply. "Quit" tries before it decides whether to warn. "Save" under a new name
+  doesn't, if that works.
+- A reply says "(That couldn't be saved.)" at most once.
+- "Quit" warns only of steps. A request that went nowhere is saved, since "again" repeats it, but
+  isn't worth a warning. Any line with more than spaces in it makes the warning come again.
+- Opening a game whose file is a folder, a pipe or the like is refused as "damaged".
+- A game whose folder can't be written still opens, and says so when it can't be saved.
 - A step may end at 9:00. If it ends later, Vesper corners him, wherever he is, but he remembers it
   as a step that worked, and a shortcut may use it.
 - An action that can't be done, a question and a line that isn't understood take no time.
@@ -59,7 +76,8 @@
   a list of things, until a "with", a "but" or anything that isn't a thing. "No" doesn't, so "no
   ball and a biscuit" asks for a biscuit.
 - When he repeats a request, things that he's to be without, one after another, are joined by "or".
-  What he repeats means the same if it's typed back, but see the open question.
+  What he repeats means the same if it's typed back, with one limit: a time before 1:00 or
+  after 23:59. "After ten to one" is repeated as "from 0:51", which isn't understood.
 - "Go to" a place is a single step, and "get to" is a shortcut. "Take" a thing is always a single
   step. "Get" a thing is one only where the sausage or the ball is kept, when he hasn't got it and
   knows no route to it from there.
@@ -70,4 +88,4 @@
   answers as that word does alone. Anything else shows the scene, even "the dogs" or "the journal".
 - A typed wait runs its full length, whatever he sees, unless he's cornered.
 - The program prints only whole lines, of at most 78 characters, so there's no prompt. A blank line
-  ends each reply. It exits with 0 on a win, on "quit" and at the end of its input.
+  ends each reply. It exits with 0 on a win, on quitting and at the end of its input.
