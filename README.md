@@ -40,7 +40,7 @@ test/walkthrough.txt is a whole game, and so a spoiler.
 
 ## What's proved
 
-These hold for whatever a line is read as, all the way up to `Session.reply`, which main calls.
+These hold for whatever a line is read as, all the way up to `Sitting.reply`, which main calls.
 
 **Shortcuts**
 
@@ -102,5 +102,6 @@ diary of his mornings that's kept apart from his memory (src/diary.tests).
 
 src/village/ is the truth about the morning, as a list of rules and sights. src/memory.stet holds the
 ones that he has met, and src/planner.stet searches those alone. src/game.stet takes every step,
-whether it's typed or comes from src/shortcut.stet. src/session.stet turns a line into a reply.
+whether it's typed or comes from src/shortcut.stet. src/session.stet turns a command into a reply,
+and src/sitting.stet is one run of the program.
 src/proofs/ has the lemmas for the planner and for shortcuts.

@@ -2,7 +2,7 @@
 import cli
 import io
 import ./page { Page }
-import ./session { Session }
+import ./sitting { Sitting }
 
 // A postman, a time loop and eleven dogs. Type "help" once it has started.
 data Options {}
@@ -18,12 +18,12 @@ fn print(page: Page) {
 
 fn main() -> u8 {
   _ = cli.read<Options>("eleven-dogs") catch e { return cli.report(e) }
-  var session = Session.new(), input = io.stdin()
-  print(session.opening())
-  while not session.is_over {
+  var sitting = Sitting.new(), input = io.stdin()
+  print(sitting.opening())
+  while not sitting.is_over() {
     next = input.read_line() catch e { return io.report(2, "eleven-dogs: {e}") }
     line = next else break
-    print(session.reply(line.utf8_lossy()))
+    print(sitting.reply(line.utf8_lossy()))
   }
 
   0

@@ -7,6 +7,12 @@ pub type Page { pub readonly lines: List<Text> }
 
 pub fn Page.new() -> Page { Page { lines: [] } }
 
+pub fn Page.of(prose: Str) -> Page {
+  var page = Page.new()
+  page.say(prose)
+  page
+}
+
 // Adds prose, in which only a blank line ends a paragraph.
 pub fn Page.say(edit self, prose: Str) {
   if prose.is_empty() { return }

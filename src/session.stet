@@ -1,4 +1,4 @@
-// One sitting at the terminal: takes a line, and returns the reply.
+// One game as the player knows it: takes a command, and returns the reply.
 import ./command { Command, Context, Question }
 import ./excuse
 import ./game { Game }
@@ -18,7 +18,7 @@ import ./village/village
 
 pub type Session {
   pub readonly game: Game,
-  pub readonly is_over: Bool = false,
+  pub readonly is_won: Bool = false,
   last_goal: List<Condition>? = none,
 
   // What the latest shortcut really did.
@@ -37,19 +37,12 @@ pub fn Session.opening(self) -> Page {
   page
 }
 
-pub fn Session.reply(edit self, line: Str) -> Page {
-  // A line that isn't understood changes nothing.
-  claim if command.parse(line, context_at(old @game.now)) fails _ { self == old self }
-  claim if command.parse(line, context_at(old @game.now)) returns order {
-    obeys(old self, self, order)
-  }
+pub fn Session.read(self, line: Str) -> Command { command.parse(line, context_at(@game.now)) }
+
+pub fn Session.obey(edit self, order: Command) -> Page {
+  claim obeys(old self, self, order)
 
   var page = Page.new()
-  order = command.parse(line, context_at(@game.now)) catch puzzled {
-    page.say(puzzled.message)
-    return page
-  }
-
   match order {
     :act(action) => @act(edit page, action)
     :wait(minutes) => @wait(edit page, minutes)
@@ -61,22 +54,18 @@ pub fn Session.reply(edit self, line: Str) -> Page {
       page.say("He hasn't been asked to get anywhere yet.")
     }
     :ask(question) => @answer(edit page, question)
-    :quit => {
-      page.say("Norris goes back to bed. It will still be Tuesday.")
-      @is_over = true
-    }
-    :nothing => return page
+    // Quitting is for the sitting to deal with.
+    :quit | :nothing => return page
   }
 
-  if not @is_over { page.say(narration.status(@game)) }
+  if not @is_won { page.say(narration.status(@game)) }
   page
 }
 
 // What each command does to the game.
-spec fn obeys(was: Session, now: Session, order: Command) -> Bool {
+pub spec fn obeys(was: Session, now: Session, order: Command) -> Bool {
   match order {
-    :ask(_) | :nothing => now == was
-    :quit => now.game == was.game and now.is_over
+    :ask(_) | :quit | :nothing => now == was
     :act(action) => takes_step(was, now, action)
     :wait(minutes) => now == Session { ..was, game: waited(was.game, minutes) }
     :skip_to(goal) => skips_to(was, now, goal)
@@ -88,7 +77,7 @@ spec fn obeys(was: Session, now: Session, order: Command) -> Bool {
 // Only winning ends the game. What "again" and "steps" refer to stays as it was.
 spec fn takes_step(was: Session, now: Session, action: Action) -> Bool {
   (game, turn) = tried(was.game, action)
-  now == Session { ..was, game, is_over: was.is_over or turn?.end == :won }
+  now == Session { ..was, game, is_won: was.is_won or turn?.end == :won }
 }
 
 // A wait runs its full length, unless the morning ends first.
@@ -101,7 +90,7 @@ spec fn waited(game: Game, minutes: Int) -> Game {
 // If he's there already or knows no way, asking costs nothing. Otherwise he sets off.
 spec fn skips_to(was: Session, now: Session, goal: [Condition]) -> Bool {
   now.last_goal == goal
-    and now.is_over == was.is_over
+    and now.is_won == was.is_won
     and if was.game.now.meets_all(goal) or not has_route(was.game.memory, was.game.now, goal) {
       now.game == was.game
     } else {
@@ -146,7 +135,7 @@ fn Session.act(edit self, edit page: Page, action: Action) {
   narration.turn(edit page, turn, @game)
   if turn.end == :won {
     narration.ending(edit page, @game.memory)
-    @is_over = true
+    @is_won = true
   }
 }
 

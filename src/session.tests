@@ -3,6 +3,11 @@ import ./diary { random_goal }
 import ./playing { random_action }
 import ./situation { dawn }
 
+fn Session.reply(edit self, line: Str) -> Page {
+  order = @read(line) catch puzzled { return Page.of(puzzled.message) }
+  @obey(order)
+}
+
 // Types commands that are separated by semicolons, and returns the last reply as one line.
 fn Session.type(edit self, commands: Str) -> Text {
   var reply = ""
@@ -186,10 +191,10 @@ const to_porch = """
 test "handing over the sausage takes no time, so it wins even on the stroke of nine" {
   var session = Session.new()
   _ = session.type("{to_porch}; wait until nine")
-  expect not session.is_over and session.game.now.minute == 540
+  expect not session.is_won and session.game.now.minute == 540
   reply = session.type("deliver the sausage")
   expect reply.contains("Delivered, on morning 1") and reply.ends_with("there's always Wednesday.")
-  expect session.is_over
+  expect session.is_won
 }
 
 table heading(question: Question) -> Str {
