@@ -29,6 +29,15 @@ pub fn Game.new() -> Game {
   Game { now: dawn(), memory }
 }
 
+// For a saved game. Returns none unless it meets the claims on `Game`.
+pub fn Game.restored(now: Situation, take memory: Memory) -> Game? {
+  is_true = memory.lessons.all(lesson => village.rules.has(lesson.rule))
+    and memory.sights.all(sight => scenery.sights.has(sight))
+  is_taken_in =
+    memory.places.has(now.place) and scenery.in_view(now).all(sight => memory.sights.has(sight))
+  if is_true and is_taken_in { Game { now, memory } } else { none }
+}
+
 // Returns none if the action can't be done.
 pub fn Game.act(edit self, action: Action) -> Turn? {
   // What happens depends on the situation and the action, and not on what he remembers.

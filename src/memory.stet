@@ -57,6 +57,21 @@ pub fn Memory.new() -> Memory {
   Memory { morning: 1, lessons: [], sights: [], places: [], cornered_by: [] }
 }
 
+// For a saved game. Returns none if two lessons have the same rank.
+pub fn Memory.restored(
+  morning: Int,
+  take lessons: List<Lesson>,
+  take sights: List<Sight>,
+  take places: List<Place>,
+  take cornered_by: List<Dog>,
+) -> Memory? {
+  ranks_differ = every j in 0..lessons.size {
+    every i in 0..j { lessons[i].rule.rank != lessons[j].rule.rank }
+  }
+
+  if ranks_differ { Memory { morning, lessons, sights, places, cornered_by } } else { none }
+}
+
 // Returns the lesson as it now stands.
 pub fn Memory.learn(edit self, rule: Rule, witnesses: [Dog]) -> Lesson {
   // Lessons are told apart by rank.

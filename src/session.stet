@@ -19,16 +19,27 @@ import ./village/village
 pub type Session {
   pub readonly game: Game,
   pub readonly is_won: Bool = false,
-  last_goal: List<Condition>? = none,
+  pub readonly last_goal: List<Condition>? = none,
 
   // What the latest shortcut really did.
-  last_steps: List<Action> = [],
-  shortcuts_taken: Int = 0,
+  pub readonly last_steps: List<Action> = [],
+  pub readonly shortcuts_taken: Int = 0,
 }
   // Nothing that a player types makes him forget.
   claim every method { keeps_all((old self).game.memory, @game.memory) }
 
 pub fn Session.new() -> Session { Session { game: Game.new() } }
+
+// For a saved game.
+pub fn Session.restored(
+  take game: Game,
+  is_won: Bool,
+  take last_goal: List<Condition>?,
+  take last_steps: List<Action>,
+  shortcuts_taken: Int,
+) -> Session {
+  Session { game, is_won, last_goal, last_steps, shortcuts_taken }
+}
 
 pub fn Session.opening(self) -> Page {
   var page = Page.new()

@@ -1,0 +1,139 @@
+// A session as bytes: a heading, the session, and a checksum of both. It holds how things stand,
+// and not how they came about, so it doesn't grow with the mornings.
+import bytes { Bytes }
+import crc
+import ./game { Game }
+import ./memory { Lesson, Memory }
+import ./names { Dog, Place }
+import ./rule { Action, Rule, Sight }
+import ./session { Session }
+import ./situation { Condition, Situation, biscuit_ration }
+import ./village/scenery
+import ./village/village
+
+// No game comes near this, so a larger file needn't be read.
+pub const max_bytes = 100_000
+
+const heading = "Eleven Dogs, One Morning\n"
+
+data Saved {
+  now: Situation,
+  morning: Int,
+  lessons: List<SavedLesson>,
+  sights: List<SightKey>,
+  places: List<Place>,
+  cornered_by: List<Dog>,
+  is_won: Bool,
+  last_goal: List<Condition>?,
+  last_steps: List<Action>,
+  shortcuts_taken: Int,
+}
+
+Saved is Bytes { is_saved = true }
+
+data SavedLesson { rule: RuleKey, first_morning: Int, times: Int, witnesses: List<Dog> }
+
+// A key leaves out words and ranks, so that a game still opens after the village has been reworded
+// or added to.
+data RuleKey { place: Place, action: Action, when: List<Condition> }
+data SightKey { place: Place, dog: Dog?, when: List<Condition> }
+
+// Returns none for what `decode` would refuse, which takes a count that began in a forged file.
+pub fn encode(session: Session) -> List<u8>? {
+  saved = saved_from(session)
+  if not is_in_range(saved) { return none }
+  sealed(bytes.encode(saved))
+}
+
+// Returns none if the file is damaged, or isn't a saved game.
+pub fn decode(file: [u8]) -> Session? {
+  saved = try bytes.try_decode<Saved>(try unsealed(file))
+  if is_in_range(saved) { session_from(saved) } else { none }
+}
+
+fn sealed(body: [u8]) -> List<u8> {
+  var file = copy heading.bytes
+  file.extend(body)
+  file.put_le32(crc.crc32(0, file))
+  file
+}
+
+fn unsealed(file: [u8]) -> [u8]? {
+  end = file.size - 4
+  if try file.le32(end) != crc.crc32(0, file[..end]) { return none }
+  file[..end].strip_prefix(heading)
+}
+
+fn saved_from(session: Session) -> Saved {
+  memory = session.game.memory
+  Saved {
+    now: session.game.now,
+    morning: memory.morning,
+    lessons: memory.lessons.map(lesson => saved_lesson(lesson)),
+    sights: memory.sights.map(sight => sight_key(sight)),
+    places: memory.places,
+    cornered_by: memory.cornered_by,
+    is_won: session.is_won,
+    last_goal: session.last_goal,
+    last_steps: session.last_steps,
+    shortcuts_taken: session.shortcuts_taken,
+  }
+}
+
+fn session_from(saved: Saved) -> Session? {
+  var lessons = List<Lesson>(), sights = List<Sight>()
+  for lesson in saved.lessons { lessons.push(try lesson_from(lesson)) }
+  for key in saved.sights { sights.push(try sight_from(key)) }
+  memory = try Memory.restored(saved.morning, lessons, sights, saved.places, saved.cornered_by)
+  game = try Game.restored(saved.now, memory)
+  Session.restored(game, saved.is_won, saved.last_goal, saved.last_steps, saved.shortcuts_taken)
+}
+
+fn saved_lesson(lesson: Lesson) -> SavedLesson {
+  Lesson { rule, first_morning, times, witnesses } = lesson
+  SavedLesson { rule: rule_key(rule), first_morning, times, witnesses }
+}
+
+fn lesson_from(saved: SavedLesson) -> Lesson? {
+  SavedLesson { rule: key, first_morning, times, witnesses } = saved
+  rule = try village.rules.first_where(known => rule_key(known) == key)
+  Lesson { rule, first_morning, times, witnesses }
+}
+
+fn rule_key(rule: Rule) -> RuleKey {
+  RuleKey { place: rule.place, action: rule.action, when: rule.when }
+}
+
+fn sight_key(sight: Sight) -> SightKey {
+  SightKey { place: sight.place, dog: sight.dog, when: sight.when }
+}
+
+fn sight_from(key: SightKey) -> Sight? {
+  scenery.sights.first_where(known => sight_key(known) == key)
+}
+
+// Anyone can forge a checksum. So refuse a count that could overflow, and a list that's longer than
+// play could make it, since the planner would crawl.
+fn is_in_range(saved: Saved) -> Bool {
+  is_count(saved.morning)
+    and is_count(saved.shortcuts_taken)
+    and saved.lessons.all(lesson => is_count(lesson.times) and is_distinct(lesson.witnesses))
+    and is_distinct(saved.sights)
+    and is_distinct(saved.places)
+    and is_distinct(saved.cornered_by)
+    and (saved.last_goal is not some(goal)
+      or (is_distinct(goal) and goal.all(part => is_askable(part))))
+}
+
+// This leaves room for more steps than anyone could take.
+fn is_count(count: Int) -> Bool { 0 <= count <= 1 << 62 }
+
+fn is_distinct<T: Key + Copy>(items: [T]) -> Bool { Set.of(items).size == items.size }
+
+fn is_askable(condition: Condition) -> Bool {
+  match condition {
+    :biscuits(count) => 1 <= count <= biscuit_ration
+    :from(minute) | :by(minute) => 0 <= minute <= 24 * 60
+    :at(_) | :so(_) | :not_so(_) | :no_biscuits => true
+  }
+}

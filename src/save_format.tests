@@ -1,0 +1,127 @@
+import random
+import ./diary { random_goal }
+import ./names { Fact }
+import ./playing { random_action }
+import ./situation { clock, describe, eight }
+
+fn Session.type(edit self, commands: Str) {
+  for line in commands.split(';') { _ = @obey(@read(line)) }
+}
+
+fn sample() -> Session {
+  var session = Session.new()
+  session.type("street; feed pickle; green; alley; get to the green with 2 biscuits; open gate")
+  session
+}
+
+fn file_of(session: Session) -> List<u8> { encode(session) else panic("it can't be saved") }
+
+// As someone might who knew the format.
+fn forged(saved: Saved) -> List<u8> { sealed(bytes.encode(saved)) }
+
+test "after any line, a game reads back as it was" (seed: u32) {
+  set_time_limit(120s)
+  var rng = random.new(seed), session = Session.new()
+  for _ in 0..60 {
+    expect decode(file_of(session)) == session
+    if rng.below(12) == 0 {
+      session.type("get {describe(random_goal(edit rng))}")
+    } else {
+      session.type(random_action(session.game, edit rng).command())
+    }
+  }
+}
+
+test "every rule and every sight has a key of its own" {
+  expect is_distinct(village.rules.map(rule => rule_key(rule)))
+  expect is_distinct(scenery.sights.map(sight => sight_key(sight)))
+}
+
+test "a request with the earliest or the latest time that can be typed reads back" {
+  var session = Session.new()
+  session.type(each("get before 59 to one", "get after 23:59", "get after 59 past 2300"))
+  expect decode(file_of(session)) == session
+}
+
+test "a file that's cut short, added to or changed in any byte is refused" {
+  file = file_of(sample())
+  expect decode(file + [0]) is none and decode("Dear Miss Pym,\n") is none
+  for at in 0..file.size {
+    expect decode(file[..at]) is none
+    for bits in [u8(1), 0x80, 0xff] {
+      var changed = copy file
+      changed[at] ^= bits
+      expect decode(changed) is none
+    }
+  }
+}
+
+// He knows all that there is to know, and has been asked for all that there is to ask.
+fn fullest() -> Saved {
+  most = 1 << 62
+  var goal = Fact.all.flat_map(fact => [Condition.so(fact), :not_so(fact)])
+  for minute in 0..=24 * 60 { goal.extend([:from(minute), :by(minute)]) }
+  Saved {
+    ..saved_from(Session.new()),
+    morning: most,
+    lessons: village.rules.map(rule => {
+      SavedLesson { rule: rule_key(rule), first_morning: most, times: most, witnesses: Dog.all }
+    }),
+    sights: scenery.sights.map(sight => sight_key(sight)),
+    places: Place.all,
+    cornered_by: Dog.all,
+    last_goal: goal,
+    last_steps: List.filled(60, Action.feed(:tiny)),
+    shortcuts_taken: most,
+  }
+}
+
+test "the fullest game is well within the size limit" {
+  file = forged(fullest())
+  expect file.size < max_bytes / 2 and decode(file) is not none
+}
+
+test "a game that would be refused isn't written" {
+  var session = decode(forged(fullest())) else panic("it's in range")
+  session.type("whistle")
+  expect encode(session) is none
+}
+
+test "a forged file is refused if no game could have been so" {
+  var saved = saved_from(sample())
+  expect decode(forged(saved)) == sample()
+  match each(0..14) {
+    0 => saved.morning = Int.max_value()
+    1 => saved.shortcuts_taken = Int.max_value()
+    2 => saved.shortcuts_taken = -1
+    3 => saved.lessons[0].times = Int.max_value()
+    4 => saved.lessons[0].rule.action = :go(:church)
+    5 => saved.lessons.push(copy saved.lessons[0])
+    6 => saved.lessons[0].witnesses = [:tiny, :tiny]
+    7 => saved.sights[0].dog = :vesper
+    8 => saved.sights = []
+    9 => saved.places = [:office]
+    10 => saved.cornered_by = [:tiny, :tiny]
+    11 => saved.last_goal = [:so(:has_ball), :so(:has_ball)]
+    12 => saved.last_goal = [:by(Int.min_value())]
+    else => saved.last_goal = [:biscuits(-1)]
+  }
+
+  expect decode(forged(saved)) is none
+}
+
+test "a forged game that does open can be played" (seed: u32, now: Situation, steps: List<Action>) {
+  set_time_limit(120s)
+  var rng = random.new(seed), saved = Saved { ..fullest(), now, last_steps: steps, last_goal: [] }
+  saved.lessons.retain(_ => rng.below(3) > 0)
+  saved.sights.retain(key => key.place == now.place or rng.below(2) > 0)
+  saved.morning = rng.below(3)
+  for edit lesson in saved.lessons {
+    lesson.times = rng.below(3)
+    lesson.witnesses.retain(_ => rng.below(8) > 0)
+  }
+
+  var session = decode(forged(saved)) else panic("it's in range")
+  session.type("again; steps; notes; dogs; map; bag; look; get {describe(random_goal(edit rng))}")
+  session.type("get to {clock(eight + rng.below(61))}; wait 5; whistle; get to the street")
+}
