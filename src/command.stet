@@ -12,6 +12,7 @@ pub type Command =
   | get_here(Thing)  // a shortcut if he knows a route, and otherwise a single step
   | again
   | ask(Question)
+  | save(name: Text?)  // as it was typed, so it may not be a good one
   | quit
   | nothing
 
@@ -32,9 +33,21 @@ pub data Context { place: Place, minute: Int, dogs: List<Dog> }
 pub fn parse(line: Str, context: Context) -> Command {
   var words = Words(line)
   if words.is_done() { return :nothing }
+  if words.read("save") { return read_save(line) else fail words.puzzled() }
   command = read_command(edit words, context)
   words.finish()
   command
+}
+
+// The name comes from the line itself, since `Words` splits at a hyphen and leaves out "my".
+// Returns none if there's no space between "save" and what follows.
+fn read_save(line: Str) -> Command? {
+  typed = line.words().list()
+  at = try typed.find_where(part => not Words(part).is_done())
+  var verb = Words(typed[at])
+  if not (verb.read("save") and verb.is_done()) { return none }
+  name = typed[at + 1..].join(" ")
+  :save(if name.is_empty() { none } else { name })
 }
 
 fn read_command(edit words: Words, context: Context) -> Command {

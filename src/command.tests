@@ -166,3 +166,11 @@ test "looking at what he can consult is asking for it, and anything else shows t
 
   expect in_street(verb) == :ask(:look) and in_street("{verb} the bag of coal") == :ask(:look)
 }
+
+test "all that follows \"save\" is the name, just as it was typed" {
+  expect in_street(each("save", "  SAVE ", "Save.", "please save")) == :save(none)
+  name = each("Anna", "take-2", "the", "a", "please", "my game", "../anna", "anna.", "look", "é")
+  expect in_street("save {name}") == :save(name)
+    and in_street("please save\t{name} ") == :save(name)
+  expect in_street(each("saved", "save-anna", "save,anna", "god save")) fails Puzzled { .. }
+}

@@ -1,5 +1,10 @@
 // These tests run the real main on a simulated machine.
-import server/scenarios { becomes_true, run_command, start_command }
+import server/scenarios {
+  HostProcess, becomes_true, main_host, read_file, read_file_bytes, remove_file, run_command,
+  set_disk_fault, start_command, write_file,
+}
+import ./narration
+import ./save_format
 
 fn with_game(scene: fn()) { scenarios.run(main, autostart: false, scene) }
 
@@ -37,5 +42,130 @@ test "it takes no arguments" with scenarios {
   with_game(() => {
     expect run_command("--help").stdout.contains("usage")
     expect run_command("file").exit_code == 2
+  })
+}
+
+// Types a line into a running copy, and returns its reply.
+fn ask(process: HostProcess, line: Str) -> Text {
+  expect becomes_true(5s, () => process.stdout().ends_with("\n\n"))
+  start = process.stdout().size
+  process.type_text("{line}\n")
+  expect becomes_true(5s, () => process.stdout()[start..].ends_with("\n\n"))
+  process.stdout()[start..]
+}
+
+// The status line of the game that's in this file.
+fn status_in(path: Str) -> Text? {
+  narration.status((try save_format.decode(try read_file_bytes(path))).game)
+}
+
+fn file_names() -> List<Text> { main_host().edit_disk(disk => disk.files.keys().sorted()) }
+
+const at_dawn = "[Morning 1, 8:00, the post office, 3 biscuits]"
+const in_street = "[Morning 1, 8:02, the High Street, 3 biscuits]"
+const after_patting = "[Morning 1, 8:03, the High Street, 3 biscuits]"
+const not_saved = "(That couldn't be saved.)\n"
+const goodnight = "Norris goes back to bed. It will still be Tuesday.\n\n"
+
+const bad_name = """
+  A name is one word of up to 20 letters, digits or hyphens, and starts with a
+  letter.
+  """
+
+fn saved_as(name: Str) -> Text { "Saved as \"{name}\", and it will save itself from now on." }
+
+fn taken(name: Str) -> Text {
+  "There's already a game called \"{name}\". Try another name."
+}
+
+test "no file is touched until the game is saved, and then each line is" with scenarios {
+  with_game(() => {
+    game = start_command("")
+    _ = ask(game, "street")
+    expect file_names().is_empty()
+    expect ask(game, "save Anna") == """
+      Saved as "anna", and it will save itself from now on. To carry on another day,
+      give that name when you start the program.
+      {in_street}\n\n
+      """
+    expect status_in("anna.save") == in_street
+    _ = ask(game, "pat major")
+    expect status_in("anna.save") == after_patting
+    expect ask(game, each("save", "save ANNA")).starts_with(saved_as("anna"))
+  })
+}
+
+test "a line that changes nothing writes nothing" with scenarios {
+  with_game(() => {
+    game = start_command("")
+    _ = ask(game, "save")
+    changes = main_host().edit_disk(disk => disk.changes_tried)
+    for line in ["look", "dance", "go to the church", "again", "quit"] { _ = ask(game, line) }
+    expect main_host().edit_disk(disk => disk.changes_tried) == changes
+  })
+}
+
+test "saving under a new name leaves the old file as it stands" with scenarios {
+  with_game(() => {
+    game = start_command("")
+    expect ask(game, "save").starts_with(saved_as("norris"))
+    _ = ask(game, "street")
+    expect ask(game, "save take-2").starts_with(saved_as("take-2"))
+    expect ask(game, "save norris") == "{taken("norris")}\n{in_street}\n\n"
+    _ = ask(game, "pat major")
+    expect status_in("norris.save") == in_street and status_in("take-2.save") == after_patting
+  })
+}
+
+test "a bad name or somebody else's file is refused, and nothing changes" with scenarios {
+  with_game(() => {
+    write_file("anna.save", "Dear Miss Pym,\n")
+    game = start_command("")
+    expect ask(game, "save anna") == "{taken("anna")}\n{at_dawn}\n\n"
+    for name in ["../anna", "my game", "2nd", "-a", "a_b", "é", "abcdefghijklmnopqrstu"] {
+      expect ask(game, "save {name}") == "{bad_name}\n{at_dawn}\n\n"
+    }
+
+    _ = ask(game, "street")
+    expect file_names() == ["anna.save"] and read_file("anna.save") == "Dear Miss Pym,\n"
+  })
+}
+
+test "a game that couldn't be given a name isn't saved from then on" with scenarios {
+  with_game(() => {
+    game = start_command("")
+    set_disk_fault(each(:full, :error))
+    expect ask(game, "save anna") == "{not_saved}{at_dawn}\n\n"
+    set_disk_fault(:ok)
+    _ = ask(game, "street")
+    expect read_file("anna.save") is none
+    expect ask(game, "save").starts_with(saved_as("norris"))
+  })
+}
+
+test "every reply owns up, once, until a line does get saved" with scenarios {
+  with_game(() => {
+    game = start_command("")
+    _ = ask(game, "save anna")
+    set_disk_fault(each(:full, :error))
+    expect ask(game, "street").starts_with("{not_saved}THE HIGH STREET\n")
+    expect ask(game, "dance").starts_with("{not_saved}Norris can make nothing")
+    expect ask(game, "\nsave 9") == "{not_saved}{bad_name}\n{in_street}\n\n"
+    for line in ["save", "save bob"] { expect ask(game, line) == "{not_saved}{in_street}\n\n" }
+    expect status_in("anna.save") == at_dawn
+
+    set_disk_fault(:ok)
+    expect not ask(game, each("look", "dance", "save 9", "save", "quit")).contains(not_saved)
+    expect status_in("anna.save") == in_street
+  })
+}
+
+test "a game whose file has been removed is saved again" with scenarios {
+  with_game(() => {
+    game = start_command("")
+    _ = ask(game, "save anna")
+    remove_file("anna.save")
+    _ = ask(game, each("save", "street"))
+    expect status_in("anna.save") is not none
   })
 }

@@ -34,6 +34,8 @@ pub fn Page.show(edit self, text: Str) {
   for line in text.lines() { @lines.push(line) }
 }
 
+pub fn Page.append(edit self, other: Page) { @lines.extend(other.lines) }
+
 pub fn Page.gap(edit self) {
   if @lines.last() is some(last) and last != "" { @lines.push("") }
 }

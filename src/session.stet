@@ -65,8 +65,8 @@ pub fn Session.obey(edit self, order: Command) -> Page {
       page.say("He hasn't been asked to get anywhere yet.")
     }
     :ask(question) => @answer(edit page, question)
-    // Quitting is for the sitting to deal with.
-    :quit | :nothing => return page
+    // Saving and quitting are for the sitting to deal with.
+    :save(_) | :quit | :nothing => return page
   }
 
   if not @is_won { page.say(narration.status(@game)) }
@@ -76,7 +76,7 @@ pub fn Session.obey(edit self, order: Command) -> Page {
 // What each command does to the game.
 pub spec fn obeys(was: Session, now: Session, order: Command) -> Bool {
   match order {
-    :ask(_) | :quit | :nothing => now == was
+    :ask(_) | :save(_) | :quit | :nothing => now == was
     :act(action) => takes_step(was, now, action)
     :wait(minutes) => now == Session { ..was, game: waited(was.game, minutes) }
     :skip_to(goal) => skips_to(was, now, goal)
@@ -238,4 +238,6 @@ const help = """
     again (asks for the same situation)         steps (spells out the last one)
   Things to ask, which take no time:
     look, bag, map, dogs, notes (what he has learned), help, quit
+  To stop for the night:
+    save, save NAME (from then on, the game saves itself after every line)
   """
