@@ -3,8 +3,13 @@ import server/scenarios {
   HostProcess, becomes_true, main_host, read_file, read_file_bytes, remove_file, run_command,
   set_disk_fault, start_command, write_file,
 }
+import random
+import ./diary { random_goal }
 import ./narration
+import ./playing { random_action }
 import ./save_format
+import ./session { Session }
+import ./situation { describe }
 
 fn with_game(scene: fn()) { scenarios.run(main, autostart: false, scene) }
 
@@ -38,10 +43,13 @@ test "a blank line gets no reply, and nothing is read after \"quit\"" with scena
   })
 }
 
-test "it takes no arguments" with scenarios {
+test "it takes one name at most, and explains saving" with scenarios {
   with_game(() => {
-    expect run_command("--help").stdout.contains("usage")
-    expect run_command("file").exit_code == 2
+    help = run_command("--help").stdout
+    expect help.contains("usage") and help.contains("save NAME")
+    expect run_command("", input: "help\n").stdout.contains("save NAME")
+    _ = run_command("", input: "save anna\n")
+    expect run_command("anna anna").exit_code == 2
   })
 }
 
@@ -167,5 +175,82 @@ test "a game whose file has been removed is saved again" with scenarios {
     remove_file("anna.save")
     _ = ask(game, each("save", "street"))
     expect status_in("anna.save") is not none
+  })
+}
+
+const title = "ELEVEN DOGS, ONE MORNING\n\n"
+
+// What a run prints after its opening.
+fn replies(arguments: Str, lines: [Text]) -> Text {
+  result = run_command(arguments, input: lines.map(line => "{line}\n").join(""))
+  expect result.exit_code == 0 and result.stderr == ""
+  result.stdout.cut_text("]\n\n").1 else panic("it has no status line")
+}
+
+test "carrying on begins with the title, a waking and a look" with scenarios {
+  with_game(() => {
+    look = replies("", ["street", "save anna", "look"]).cut_text("program.\n{in_street}\n\n").1
+      else panic("it wasn't saved")
+    expect run_command(each("anna", "ANNA")).stdout
+      == "{title}Norris opens one eye. It is still Tuesday.\n\n{look}"
+  })
+}
+
+test "wherever he breaks off, each later reply is the same" (seed: u32) with scenarios {
+  set_time_limit(120s)
+  var rng = random.new(seed), session = Session.new(), lines = List<Text>(), expected = ""
+  asides: List<Text> = ["again", "steps", "notes", "dogs", "map", "bag", "whistle"]
+  for _ in 0..40 {
+    line = match rng.below(8) {
+      0 => "get {describe(random_goal(edit rng))}"
+      1 =>
+        "get to the {session.game.memory.places[rng.below(session.game.memory.places.size)].name}"
+      2 | 3 => asides[rng.below(asides.size)]
+      else => random_action(session.game, edit rng).command()
+    }
+
+    expected.add("{session.obey(session.read(line)).lines.join("\n")}\n\n")
+    lines.push(line)
+  }
+
+  with_game(() => {
+    _ = replies("", ["save anna"])
+    var printed = ""
+    for sitting in lines.chunks(1 + rng.below(12)) { printed.add(replies("anna", sitting)) }
+    expect printed == expected
+  })
+}
+
+fn expect_refusal(arguments: Str, words: Str) {
+  files = main_host().edit_disk(disk => copy disk.files)
+  result = run_command(arguments, input: "street\n")
+  expect result.exit_code == 2 and result.stdout == "" and result.stderr.contains(words)
+  expect main_host().edit_disk(disk => disk.files == files)
+}
+
+test "it won't start with a bad name, or a game that's missing or can't be read" with scenarios {
+  with_game(() => {
+    _ = replies("", ["save anna"])
+    for name in ["''", "anna.save", "./anna", "'an na'", "9"] { expect_refusal(name, "A name is") }
+    expect_refusal("bob", "missing")
+    main_host().edit_disk(disk => disk.denied.push("anna.save"))
+    expect_refusal("anna", "can't be read")
+  })
+}
+
+test "it won't start with a file that's damaged, or isn't a saved game" with scenarios {
+  with_game(() => {
+    _ = replies("", ["street", "save anna"])
+    good = read_file_bytes("anna.save") else panic("it wasn't saved")
+    var changed = copy good
+    changed[good.size / 2] ^= 1
+    files: List<List<u8>> = [[], good[..good.size - 1], changed, "Dear Miss Pym,\n".bytes]
+    for contents in files + [List.filled(save_format.max_bytes + 1, u8(0))] {
+      write_file("anna.save", contents)
+      expect_refusal("anna", "damaged")
+    }
+
+    write_file("bob.save/inside", good)
+    expect_refusal("bob", "damaged")
   })
 }

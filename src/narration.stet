@@ -10,9 +10,11 @@ import ./village/village
 
 pub const docket = "COLLECT one sausage, Hogg's. DELIVER to V., the church porch, BY NINE."
 
+const title = "ELEVEN DOGS, ONE MORNING"
+
 pub fn opening(edit page: Page, game: Game) {
   page.say("""
-    ELEVEN DOGS, ONE MORNING
+    {title}
 
     It is eight o'clock on Norris's first Tuesday as postman of Nether Barking. He has three dog
     biscuits, a letter for Miss Pym at Rose Cottage, and a docket that has been in the tray for
@@ -24,6 +26,12 @@ pub fn opening(edit page: Page, game: Game) {
   page.say("""
     It shouldn't take long. (Try "go to the High Street", or "help".)
     """)
+  page.gap()
+  scene(edit page, game.now)
+}
+
+pub fn reopening(edit page: Page, game: Game) {
+  page.say("{title}\n\nNorris opens one eye. It is still Tuesday.")
   page.gap()
   scene(edit page, game.now)
 }

@@ -40,6 +40,28 @@ pub fn SaveFile.create(name: Name, session: Session) -> SaveFile {
   SaveFile { name, session }
 }
 
+pub type NotOpened = missing | damaged | unreadable(io.Error)
+
+pub fn SaveFile.open(name: Name) -> SaveFile { SaveFile { name, session: read(name) } }
+
+fn read(name: Name) -> Session {
+  contents = {
+    file = io.open(path_of(name))
+
+    // Reading a pipe could take for ever.
+    if file.stat().kind != :file { fail file.error(:not_file) }
+    file.read_all(save_format.max_bytes)
+  } catch e {
+    fail match e.reason {
+      :missing => NotOpened.missing
+      :not_file | :too_large => NotOpened.damaged
+      else => NotOpened.unreadable(e)
+    }
+  }
+
+  save_format.decode(contents) else fail NotOpened.damaged
+}
+
 pub fn SaveFile.holds(self, session: Session) -> Bool { not @is_in_doubt and @session == session }
 
 pub fn SaveFile.update(edit self, session: Session) {

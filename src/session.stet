@@ -48,6 +48,19 @@ pub fn Session.opening(self) -> Page {
   page
 }
 
+// In place of the opening, for a game that's carried on with.
+pub fn Session.reopening(self) -> Page {
+  var page = Page.new()
+  if @is_won {
+    narration.ending(edit page, @game.memory)
+  } else {
+    narration.reopening(edit page, @game)
+    page.say(narration.status(@game))
+  }
+
+  page
+}
+
 pub fn Session.read(self, line: Str) -> Command { command.parse(line, context_at(@game.now)) }
 
 pub fn Session.obey(edit self, order: Command) -> Page {
@@ -240,4 +253,5 @@ const help = """
     look, bag, map, dogs, notes (what he has learned), help, quit
   To stop for the night:
     save, save NAME (from then on, the game saves itself after every line)
+    To carry on another day, give that name when you start the program.
   """

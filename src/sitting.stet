@@ -13,7 +13,13 @@ pub type Sitting { session: Session, file: SaveFile? = none, has_quit: Bool = fa
 
 pub fn Sitting.new() -> Sitting { Sitting { session: Session.new() } }
 
-pub fn Sitting.opening(self) -> Page { @session.opening() }
+pub fn Sitting.carrying_on(take file: SaveFile) -> Sitting {
+  Sitting { session: file.session, file }
+}
+
+pub fn Sitting.opening(self) -> Page {
+  if @file is none { @session.opening() } else { @session.reopening() }
+}
 
 pub fn Sitting.is_over(self) -> Bool { @has_quit or @session.is_won }
 
