@@ -21,7 +21,7 @@ test "each line is answered as it arrives, until the player quits" with scenario
     expect becomes_true(1s, () => process.stdout().contains("[Morning 1, 8:02, the High Street"))
     process.type_text("go to the green\r\n")
     expect becomes_true(1s, () => process.stdout().contains("[Morning 2, 8:00, the post office"))
-    process.type_text("quit\n")
+    process.type_text("quit\nquit\n")
     expect process.wait_for_exit(1s) == 0
   })
 }
@@ -252,5 +252,42 @@ test "it won't start with a file that's damaged, or isn't a saved game" with sce
 
     write_file("bob.save/inside", good)
     expect_refusal("bob", "damaged")
+  })
+}
+
+const warning = "This game isn't saved. Type \"save\", or \"quit\" again to lose it.\n"
+
+test "quitting with a step unsaved has to be said twice running" with scenarios {
+  with_game(() => {
+    walk = replies("", ["street"])
+    warned = "{warning}{in_street}\n\n"
+    quit: Text = each("quit", "q", "exit")
+    expect replies("", ["street", quit]) == walk + warned
+    expect replies("", ["street", quit, "", " ", "q", "look"]) == walk + warned + goodnight
+    between: Text = each("look", "dance", "save 9", "quit now", "...")
+    expect replies("", ["street", quit, between, "q", "q"]).ends_with(warned + goodnight)
+    expect replies("", ["street", quit, between, "q"]).count(warning) == 2
+  })
+}
+
+test "a morning that he gave up is worth a warning too" with scenarios {
+  with_game(() => { expect replies("", ["whistle", "quit"]).contains(warning) })
+}
+
+test "with nothing to lose, he quits at once" with scenarios {
+  with_game(() => {
+    lines: List<Text> = each(["look", "go to the church", "get the ball"], ["wait", "save", "wait"])
+    expect replies("", lines + ["quit", "look"]).ends_with("]\n\n{goodnight}")
+  })
+}
+
+test "quitting warns of a step that couldn't be saved, and of nothing less" with scenarios {
+  with_game(() => {
+    _ = replies("", ["save anna"])
+    set_disk_fault(:full)
+    expect replies("anna", ["street", "quit", "quit"])
+      .ends_with("{not_saved}{warning}{in_street}\n\n{not_saved}{goodnight}")
+    expect replies("anna", ["get the ball", "quit"])
+      .ends_with("{at_dawn}\n\n{not_saved}{goodnight}")
   })
 }

@@ -1,11 +1,19 @@
 // One sitting at the terminal: takes a line, and returns the reply.
+import ./game { Game }
 import ./memory { keeps_all }
 import ./narration
 import ./page { Page }
 import ./save_file { SaveFile }
 import ./session { Session, obeys }
 
-pub type Sitting { session: Session, file: SaveFile? = none, has_quit: Bool = false }
+pub type Sitting {
+  session: Session,
+  file: SaveFile? = none,
+  has_quit: Bool = false,
+
+  // The last line that wasn't blank was a quit, and it was answered with the warning.
+  is_warned: Bool = false,
+}
   // Nothing that a player types makes him forget.
   claim every method {
     keeps_all((old self).session.game.memory, @session.game.memory)
@@ -29,14 +37,14 @@ pub fn Sitting.reply(edit self, line: Str) -> Page {
     @session == old @session and @has_quit == old @has_quit
   }
 
-  claim if (old @session).read(line) returns order {
-    obeys(old @session, @session, order) and @has_quit == (old @has_quit or order == :quit)
-  }
+  claim if (old @session).read(line) returns order { obeys(old @session, @session, order) }
 
+  was_warned = @is_warned
+  if not line.is_blank() { @is_warned = false }
   order = @session.read(line) catch puzzled { return @after_saving(Page.of(puzzled.message)) }
   match order {
     :save(name) => @save(name)
-    :quit => @quit()
+    :quit => @quit(was_warned)
     else => @after_saving(@session.obey(order))
   }
 }
@@ -84,9 +92,22 @@ fn Sitting.save(edit self, typed: Text?) -> Page {
     """)
 }
 
-fn Sitting.quit(edit self) -> Page {
-  @has_quit = true
-  @after_saving(Page.of("Norris goes back to bed. It will still be Tuesday."))
+fn Sitting.quit(edit self, was_warned: Bool) -> Page {
+  var page = if @catch_up() { Page.new() } else { Page.of(not_saved) }
+  if was_warned or not @has_unsaved_steps() {
+    @has_quit = true
+    page.say("Norris goes back to bed. It will still be Tuesday.")
+  } else {
+    @is_warned = true
+    page.append(@with_status("This game isn't saved. Type \"save\", or \"quit\" again to lose it."))
+  }
+
+  page
+}
+
+// Every step changes the game, if only by his count of how often he has taken it.
+fn Sitting.has_unsaved_steps(self) -> Bool {
+  @session.game != (@file?.session.game else Game.new())
 }
 
 fn Sitting.with_status(self, answer: Str) -> Page {
