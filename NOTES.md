@@ -45,7 +45,10 @@
 - "Quit" warns only of steps. A request that went nowhere is saved, since "again" repeats it, but
   isn't worth a warning. Any line with more than spaces in it makes the warning come again.
 - Opening a game whose file is a folder, a pipe or the like is refused as "damaged".
-- A game whose folder can't be written still opens, and says so when it can't be saved.
+- Keeping the game "anna" leaves an empty, hidden file, .anna.save.lock. The name is taken for as
+  long as a copy is keeping it, even if anna.save is removed. The next save then makes that again.
+- A game whose folder can't be written still opens. If another copy gets to save it first, this one
+  can only save under a new name.
 - A step may end at 9:00. If it ends later, Vesper corners him, wherever he is, but he remembers it
   as a step that worked, and a shortcut may use it.
 - An action that can't be done, a question and a line that isn't understood take no time.

@@ -30,6 +30,7 @@ fn main() -> u8 {
     return refuse(match problem {
       :missing => "The game \"{name}\" is missing: there's no {name}.save in this folder."
       :damaged => "{name}.save is damaged, or isn't a saved game."
+      :in_use => "The game \"{name}\" is in use by another copy of this program."
       :unreadable(e) => "The game \"{name}\" can't be read: {e}"
     })
   }

@@ -1,7 +1,7 @@
 // These tests run the real main on a simulated machine.
 import server/scenarios {
-  HostProcess, becomes_true, main_host, read_file, read_file_bytes, remove_file, run_command,
-  set_disk_fault, start_command, write_file,
+  HostProcess, becomes_true, check_concurrent, main_host, read_file, read_file_bytes, remove_file,
+  run_command, set_disk_fault, start_command, write_file,
 }
 import random
 import ./diary { random_goal }
@@ -289,5 +289,78 @@ test "quitting warns of a step that couldn't be saved, and of nothing less" with
       .ends_with("{not_saved}{warning}{in_street}\n\n{not_saved}{goodnight}")
     expect replies("anna", ["get the ball", "quit"])
       .ends_with("{at_dawn}\n\n{not_saved}{goodnight}")
+  })
+}
+
+test "a game is in use for just as long as a copy is keeping it" with scenarios {
+  with_game(() => {
+    is_new = each(true, false)
+    if not is_new { _ = replies("", ["save anna"]) }
+    game = start_command(if is_new { "" } else { "anna" })
+    for line in ["save anna", "street"] {
+      _ = ask(game, line)
+      expect_refusal("anna", "in use")
+    }
+
+    match each(0..3) {
+      0 => game.signal(:kill)
+      1 => game.close_input()
+      else => _ = ask(game, "save bob")
+    }
+
+    expect replies("anna", ["look"]).ends_with("{in_street}\n\n")
+  })
+}
+
+test "a name is taken while a copy is keeping it, even if its file has gone" with scenarios {
+  with_game(() => {
+    _ = ask(start_command(""), "save anna")
+    remove_file("anna.save")
+    expect replies("", ["save anna"]).starts_with(taken("anna"))
+  })
+}
+
+test "of two copies that want one name at once, just one gets it" with scenarios {
+  set_time_limit(120s)
+  with_game(
+    () => check_concurrent(
+      "",
+      "",
+      reads: ["anna"],
+      first_input: "street\nsave anna\n",
+      second_input: "wait\nsave anna\n",
+    )
+  )
+}
+
+test "two copies that carry on with one game at once lose none of each other's steps"
+    with scenarios {
+  set_time_limit(120s)
+  with_game(() => {
+    _ = replies("", ["save anna"])
+    check_concurrent(
+      "anna",
+      "anna",
+      reads: ["anna"],
+      busy: ["in use"],
+      first_input: "wait\nwait\n",
+      second_input: "wait 5\n",
+    )
+  })
+}
+
+test "a game that can't be locked opens, and is saved later unless another copy got in"
+    with scenarios {
+  with_game(() => {
+    _ = replies("", ["save anna"])
+    main_host().edit_disk(disk => disk.denied.push(".anna.save.lock"))
+    game = start_command("anna")
+    expect ask(game, "street").starts_with(not_saved)
+
+    main_host().edit_disk(disk => disk.denied.clear())
+    is_overtaken = each(false, true)
+    if is_overtaken { _ = replies("anna", ["street", "pat major"]) }
+    expect ask(game, "look").starts_with(not_saved) == is_overtaken
+    expect status_in("anna.save") == if is_overtaken { after_patting } else { in_street }
   })
 }
