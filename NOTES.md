@@ -41,6 +41,8 @@
 - A failed save is tried again by any line, even one that isn't understood. A blank line tries too,
   but still gets no reply. "Quit" tries before it decides whether to warn. "Save" under a new name
   doesn't, if that works.
+- A save that fails at its very last stage is undone. If the disk refuses that too, the file keeps
+  the newer game, whole, though I was told that it couldn't be saved.
 - A reply says "(That couldn't be saved.)" at most once.
 - "Quit" warns only of steps. A request that went nowhere is saved, since "again" repeats it, but
   isn't worth a warning. Any line with more than spaces in it makes the warning come again.

@@ -1,9 +1,10 @@
 // These tests run the real main on a simulated machine.
 import server/scenarios {
-  HostProcess, becomes_true, check_concurrent, main_host, read_file, read_file_bytes, remove_file,
-  run_command, set_disk_fault, start_command, write_file,
+  HostProcess, becomes_true, check_concurrent, main_host, power_loss, read_file, read_file_bytes,
+  remove_file, run_command, set_disk_fault, start_command, write_file,
 }
 import random
+import sim
 import ./diary { random_goal }
 import ./narration
 import ./playing { random_action }
@@ -165,6 +166,17 @@ test "every reply owns up, once, until a line does get saved" with scenarios {
     set_disk_fault(:ok)
     expect not ask(game, each("look", "dance", "save 9", "save", "quit")).contains(not_saved)
     expect status_in("anna.save") == in_street
+  })
+}
+
+test "a \"save\" that fails with nothing new to save changes no later reply" with scenarios {
+  with_game(() => {
+    game = start_command("")
+    _ = ask(game, "save anna")
+    look = ask(game, "look")
+    set_disk_fault(:full)
+    expect ask(game, each("save", "save bob")) == "{not_saved}{at_dawn}\n\n"
+    expect ask(game, "look") == look
   })
 }
 
@@ -362,5 +374,68 @@ test "a game that can't be locked opens, and is saved later unless another copy 
     if is_overtaken { _ = replies("anna", ["street", "pat major"]) }
     expect ask(game, "look").starts_with(not_saved) == is_overtaken
     expect status_in("anna.save") == if is_overtaken { after_patting } else { in_street }
+  })
+}
+
+test "whichever change to the disk fails, he's told just when the file is as it was"
+    with scenarios {
+  with_game(() => {
+    game = start_command("")
+    line: Text = each("save anna", "street")
+    if line == "street" { _ = ask(game, "save anna") }
+    before = read_file_bytes("anna.save")
+    passing = each(0..10)
+    main_host().edit_disk(disk => disk.failing_changes.push(passing))
+    is_told = ask(game, line).starts_with(not_saved)
+    expect is_told == (read_file_bytes("anna.save") == before)
+
+    main_host().edit_disk(disk => disk.failing_changes.clear())
+    expect ask(game, "save anna").starts_with(saved_as("anna"))
+  })
+}
+
+// The status lines that were printed, each with whether its reply said that it couldn't be saved.
+fn statuses(output: Str) -> List<(Text, Bool)> {
+  var found = List<(Text, Bool)>(), is_told = false
+  for line in output.lines() {
+    if line == not_saved.trim() { is_told = true }
+    if line.starts_with("[Morning") { found.push((line, replace(edit is_told, false))) }
+  }
+
+  found
+}
+
+test "however it's stopped, the game opens with each step that was shown as saved" with scenarios {
+  set_time_limit(120s)
+  with_game(() => {
+    is_new = each(true, false)
+    if not is_new { _ = replies("", ["save anna"]) }
+    input = "save anna\nstreet\npat major\nwhistle\n"
+    course: List<Text> = [
+      at_dawn,
+      in_street,
+      after_patting,
+      "[Morning 2, 8:00, the post office, 3 biscuits]",
+    ]
+    output = simulate(() => run_command(if is_new { "" } else { "anna" }, input).stdout)
+    if each(true, false) { power_loss() }
+
+    result = run_command("anna")
+    if is_new and not output.contains("Saved as") and result.stderr.contains("missing") { return }
+    expect result.exit_code == 0
+    reached = course.find(statuses(result.stdout)[0].0) else panic("he was never there")
+    if is_new and not output.contains("Saved as") { return }
+    for (status, is_told) in statuses(output) { expect is_told or course[..=reached].has(status) }
+  })
+}
+
+test "what a game opens with outlasts a power cut, even if its saver was killed" with scenarios {
+  set_time_limit(120s)
+  with_game(() => {
+    _ = replies("", ["save anna"])
+    _ = simulate(() => run_command("anna", "street\n"))
+    shown = run_command("anna")
+    power_loss()
+    expect shown.exit_code == 0 and run_command("anna") == shown
   })
 }

@@ -29,7 +29,7 @@ pub type SaveFile {
   // What was last saved.
   pub readonly session: Session,
 
-  // A save that fails may still have reached the file.
+  // The disk may have something else, as after a save that failed.
   is_in_doubt: Bool = false,
 
   // This keeps other copies out. It's none if it couldn't be made, as in a read-only folder.
@@ -41,15 +41,21 @@ pub type NotSaved = taken | failed
 // It never replaces a file.
 pub fn SaveFile.create(name: Name, session: Session) -> SaveFile {
   contents = save_format.encode(session) else fail NotSaved.failed
-  {
-    // This look is only so that a refusal leaves no lock file.
-    if io.exists(path_of(name)) { fail io.error(path_of(name), :exists) }
-    lock = lock_game(name)
-    io.save_new(path_of(name), contents)
-    SaveFile { name, session, lock }
-  } catch e {
-    fail if e.reason is :exists | :busy { NotSaved.taken } else { NotSaved.failed }
+  path = path_of(name)
+
+  // This look is only so that a refusal leaves no lock file.
+  if (io.exists(path) catch _ { fail NotSaved.failed }) { fail NotSaved.taken }
+  lock = lock_game(name) catch e {
+    fail if e.reason == :busy { NotSaved.taken } else { NotSaved.failed }
   }
+
+  io.save_new(path, contents) catch e {
+    if e.reason == :exists { fail NotSaved.taken }
+    take_back(name, session, () => io.remove(path))
+    fail NotSaved.failed
+  }
+
+  SaveFile { name, session, lock }
 }
 
 pub type NotOpened = missing | damaged | in_use | unreadable(io.Error)
@@ -62,7 +68,12 @@ pub fn SaveFile.open(name: Name) -> SaveFile {
     none
   }
 
-  SaveFile { name, session: read(name), lock }
+  session = read(name)
+
+  // A copy that was killed as it saved may have left a file that wouldn't outlast a power cut.
+  var is_in_doubt = false
+  io.sync_parent(path_of(name)) catch _ { is_in_doubt = true }
+  SaveFile { name, session, is_in_doubt, lock }
 }
 
 fn read(name: Name) -> Session {
@@ -86,15 +97,31 @@ fn read(name: Name) -> Session {
 pub fn SaveFile.holds(self, session: Session) -> Bool { not @is_in_doubt and @session == session }
 
 pub fn SaveFile.update(edit self, session: Session) {
-  @is_in_doubt = true
-  contents = save_format.encode(session) else fail NotSaved.failed
+  if session != @session { @is_in_doubt = true }
   if @lock is none {
     @lock_late() catch _ { fail NotSaved.failed }
   }
 
-  io.save(path_of(@name), contents) catch _ { fail NotSaved.failed }
+  write(@name, session) catch _ {
+    take_back(@name, session, () => write(@name, @session))
+    fail NotSaved.failed
+  }
+
   @session = session
   @is_in_doubt = false
+}
+
+fn write(name: Name, session: Session) {
+  io.save(path_of(name), save_format.encode(session) else fail NotSaved.failed)
+}
+
+// A save can fail after the file has been replaced, when the folder is synced. If the disk won't
+// let that be undone either, the file has the newer game, and is still whole.
+fn take_back<E>(name: Name, failed: Session, undo: fn() fails E) {
+  is_replaced = (read(name) == failed) catch _ { false }
+  if is_replaced {
+    undo() catch _ {}
+  }
 }
 
 // Nothing has kept other copies out so far, and what one has saved mustn't be overwritten.
