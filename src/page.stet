@@ -34,7 +34,8 @@ pub fn Page.show(edit self, text: Str) {
   for line in text.lines() { @lines.push(line) }
 }
 
-pub fn Page.append(edit self, other: Page) { @lines.extend(other.lines) }
+// Puts a short line above all the rest.
+pub fn Page.begin_with(edit self, line: Str) { @lines.insert(0, line) }
 
 pub fn Page.gap(edit self) {
   if @lines.last() is some(last) and last != "" { @lines.push("") }

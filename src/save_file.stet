@@ -40,6 +40,11 @@ pub type NotSaved = taken | failed
 
 // It never replaces a file.
 pub fn SaveFile.create(name: Name, session: Session) -> SaveFile {
+  claim if succeeds {
+    result.session == session
+      and any io.save_new(_, data, _) returned _ { save_format.decode(data) == session }
+  }
+
   contents = save_format.encode(session) else fail NotSaved.failed
   path = path_of(name)
 
@@ -97,6 +102,12 @@ fn read(name: Name) -> Session {
 pub fn SaveFile.holds(self, session: Session) -> Bool { not @is_in_doubt and @session == session }
 
 pub fn SaveFile.update(edit self, session: Session) {
+  // A game only counts as saved once bytes that read back as it have been written.
+  claim @session == if succeeds { session } else { old @session }
+  claim if succeeds {
+    last io.save(_, data, _) returned _ and save_format.decode(data) == session
+  }
+
   if session != @session { @is_in_doubt = true }
   if @lock is none {
     @lock_late() catch _ { fail NotSaved.failed }

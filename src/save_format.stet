@@ -40,18 +40,26 @@ data SightKey { place: Place, dog: Dog?, when: List<Condition> }
 
 // Returns none for what `decode` would refuse, which takes a count that began in a forged file.
 pub fn encode(session: Session) -> List<u8>? {
+  // It reads back as just the same session.
+  claim if result is some(file) { decode(file) == session }
+
   saved = saved_from(session)
   if not is_in_range(saved) { return none }
+  proof is_restored(session)
   sealed(bytes.encode(saved))
 }
 
 // Returns none if the file is damaged, or isn't a saved game.
 pub fn decode(file: [u8]) -> Session? {
+  claim never panics
+
   saved = try bytes.try_decode<Saved>(try unsealed(file))
   if is_in_range(saved) { session_from(saved) } else { none }
 }
 
 fn sealed(body: [u8]) -> List<u8> {
+  claim unsealed(result) == body
+
   var file = copy heading.bytes
   file.extend(body)
   file.put_le32(crc.crc32(0, file))
@@ -62,6 +70,21 @@ fn unsealed(file: [u8]) -> [u8]? {
   end = file.size - 4
   if try file.le32(end) != crc.crc32(0, file[..end]) { return none }
   file[..end].strip_prefix(heading)
+}
+
+// A file that opens is refused once any one byte of it has been changed.
+pub proof fn a_changed_byte_is_noticed(file: [u8], changed: [u8], at: Size) {
+  require at < file.size and changed.size == file.size and changed[at] != file[at]
+  require every i in 0..file.size { i == at or changed[i] == file[i] }
+  claim if decode(file) is not none { decode(changed) is none }
+
+  end = file.size - 4
+  if at < end {
+    crc.crc32_shows_change(0, file[..end], at, changed[at])
+    prove changed[..end] == file[..end].with_item_at(at, changed[at])
+  } else if end >= 0 {
+    prove changed[..end] == file[..end]
+  }
 }
 
 fn saved_from(session: Session) -> Saved {
@@ -81,9 +104,8 @@ fn saved_from(session: Session) -> Saved {
 }
 
 fn session_from(saved: Saved) -> Session? {
-  var lessons = List<Lesson>(), sights = List<Sight>()
-  for lesson in saved.lessons { lessons.push(try lesson_from(lesson)) }
-  for key in saved.sights { sights.push(try sight_from(key)) }
+  lessons = try lessons_from(saved.lessons)
+  sights = try sights_from(saved.sights)
   memory = try Memory.restored(saved.morning, lessons, sights, saved.places, saved.cornered_by)
   game = try Game.restored(saved.now, memory)
   Session.restored(game, saved.is_won, saved.last_goal, saved.last_steps, saved.shortcuts_taken)
@@ -94,7 +116,57 @@ fn saved_lesson(lesson: Lesson) -> SavedLesson {
   SavedLesson { rule: rule_key(rule), first_morning, times, witnesses }
 }
 
+fn lessons_from(saved: [SavedLesson]) -> List<Lesson>? {
+  claim every was: List<Lesson> {
+    if was.size == saved.size and every i, lesson in was {
+      village.rules.has(lesson.rule) and saved_lesson(lesson) == saved[i]
+    } {
+      result == was
+    }
+  }
+
+  var lessons = List<Lesson>()
+  for lesson in saved { lessons.push(try lesson_from(lesson)) }
+  lessons
+}
+
+fn sights_from(keys: [SightKey]) -> List<Sight>? {
+  claim every was: List<Sight> {
+    if was.size == keys.size
+        and every i, sight in was { scenery.sights.has(sight) and sight_key(sight) == keys[i] } {
+      result == was
+    }
+  }
+
+  var sights = List<Sight>()
+  for key in keys { sights.push(try sight_from(key)) }
+  sights
+}
+
+proof fn is_restored(session: Session) {
+  claim session_from(saved_from(session)) == session
+
+  saved = saved_from(session)
+  prove lessons_from(saved.lessons) == session.game.memory.lessons
+  prove sights_from(saved.sights) == session.game.memory.sights
+}
+
+proof fn keys_differ() {
+  claim every one in village.rules {
+    every other in village.rules { rule_key(one) != rule_key(other) or one == other }
+  }
+
+  claim every one in scenery.sights {
+    every other in scenery.sights { sight_key(one) != sight_key(other) or one == other }
+  }
+}
+
 fn lesson_from(saved: SavedLesson) -> Lesson? {
+  claim every was: Lesson {
+    if village.rules.has(was.rule) and saved_lesson(was) == saved { result == was }
+  }
+
+  proof keys_differ()
   SavedLesson { rule: key, first_morning, times, witnesses } = saved
   rule = try village.rules.first_where(known => rule_key(known) == key)
   Lesson { rule, first_morning, times, witnesses }
@@ -109,6 +181,11 @@ fn sight_key(sight: Sight) -> SightKey {
 }
 
 fn sight_from(key: SightKey) -> Sight? {
+  claim every was in scenery.sights {
+    if sight_key(was) == key { result == was }
+  }
+
+  proof keys_differ()
   scenery.sights.first_where(known => sight_key(known) == key)
 }
 

@@ -39,6 +39,19 @@ pub fn Sitting.reply(edit self, line: Str) -> Page {
 
   claim if (old @session).read(line) returns order { obeys(old @session, @session, order) }
 
+  // Either all of the game is in its file, if it has one, or the reply begins by saying that it
+  // isn't.
+  claim result.lines.is_empty() or @is_saved_or_says_so(result)
+
+  // Only a quit ends the sitting, and it does unless it would lose a step with no warning.
+  claim if (old @session).read(line) returns order {
+    @has_quit
+      == (old @has_quit or (order == :quit and (old @is_warned or not @has_unsaved_steps())))
+  }
+
+  // A warning comes from a quit, and only lasts over blank lines.
+  claim if @is_warned and not line.is_blank() { (old @session).read(line) returns :quit }
+
   was_warned = @is_warned
   if not line.is_blank() { @is_warned = false }
   order = @session.read(line) catch puzzled { return @after_saving(Page.of(puzzled.message)) }
@@ -49,14 +62,20 @@ pub fn Sitting.reply(edit self, line: Str) -> Page {
   }
 }
 
+spec fn Sitting.is_saved_or_says_so(self, reply: Page) -> Bool {
+  @file is not some(file) or file.session == @session or reply.lines.first() == not_saved
+}
+
 const not_saved = "(That couldn't be saved.)"
 
 // Saves whatever has changed, and begins the reply by saying so if it couldn't.
 fn Sitting.after_saving(edit self, take reply: Page) -> Page {
-  if @catch_up() or reply.lines.is_empty() { return reply }
-  var page = Page.of(not_saved)
-  page.append(reply)
-  page
+  if @catch_up() or reply.lines.is_empty() { reply } else { owning_up(reply) }
+}
+
+fn owning_up(take reply: Page) -> Page {
+  reply.begin_with(not_saved)
+  reply
 }
 
 // Returns false if the game has a file, and that has been left behind.
@@ -69,10 +88,13 @@ fn Sitting.catch_up(edit self) -> Bool {
 }
 
 fn Sitting.save(edit self, typed: Text?) -> Page {
+  claim result.lines.is_empty() or @is_saved_or_says_so(result)
+  claim @session == old @session and @has_quit == old @has_quit and @is_warned == old @is_warned
+
   name = save_file.name_from(typed else @file?.name else "norris")
     else return @after_saving(@with_status(save_file.name_rule))
   if edit @file is some(file) and file.name == name {
-    file.update(@session) catch _ { return @with_status(not_saved) }
+    file.update(@session) catch _ { return owning_up(@with_status("")) }
   } else {
     @file = SaveFile.create(name, @session) catch problem {
       if problem == :taken {
@@ -82,7 +104,7 @@ fn Sitting.save(edit self, typed: Text?) -> Page {
       }
 
       _ = @catch_up()
-      return @with_status(not_saved)
+      return owning_up(@with_status(""))
     }
   }
 
@@ -93,16 +115,19 @@ fn Sitting.save(edit self, typed: Text?) -> Page {
 }
 
 fn Sitting.quit(edit self, was_warned: Bool) -> Page {
-  var page = if @catch_up() { Page.new() } else { Page.of(not_saved) }
-  if was_warned or not @has_unsaved_steps() {
+  claim @is_saved_or_says_so(result) and @session == old @session
+  claim @has_quit == (old @has_quit or was_warned or not @has_unsaved_steps())
+
+  is_saved = @catch_up()
+  reply = if was_warned or not @has_unsaved_steps() {
     @has_quit = true
-    page.say("Norris goes back to bed. It will still be Tuesday.")
+    Page.of("Norris goes back to bed. It will still be Tuesday.")
   } else {
     @is_warned = true
-    page.append(@with_status("This game isn't saved. Type \"save\", or \"quit\" again to lose it."))
+    @with_status("This game isn't saved. Type \"save\", or \"quit\" again to lose it.")
   }
 
-  page
+  if is_saved { reply } else { owning_up(reply) }
 }
 
 // Every step changes the game, if only by his count of how often he has taken it.
