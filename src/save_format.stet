@@ -79,12 +79,7 @@ pub proof fn a_changed_byte_is_noticed(file: [u8], changed: [u8], at: Size) {
   claim if decode(file) is not none { decode(changed) is none }
 
   end = file.size - 4
-  if at < end {
-    crc.crc32_shows_change(0, file[..end], at, changed[at])
-    prove changed[..end] == file[..end].with_item_at(at, changed[at])
-  } else if end >= 0 {
-    prove changed[..end] == file[..end]
-  }
+  if at < end { crc.crc32_shows_change(0, file[..end], at, changed[at]) }
 }
 
 fn saved_from(session: Session) -> Saved {
@@ -185,7 +180,6 @@ fn sight_from(key: SightKey) -> Sight? {
     if sight_key(was) == key { result == was }
   }
 
-  proof keys_differ()
   scenery.sights.first_where(known => sight_key(known) == key)
 }
 
