@@ -49,6 +49,8 @@
 - Opening a game whose file is a folder, a pipe or the like is refused as "damaged".
 - Keeping the game "anna" leaves an empty, hidden file, .anna.save.lock. The name is taken for as
   long as a copy is keeping it, even if anna.save is removed. The next save then makes that again.
+- A game whose file is a symbolic link is never saved through it, and only opens if it leads to
+  another game in the same folder.
 - A game whose folder can't be written still opens. If another copy gets to save it first, this one
   can only save under a new name.
 - A step may end at 9:00. If it ends later, Vesper corners him, wherever he is, but he remembers it

@@ -38,6 +38,23 @@ hint is only a guess: it may not work, and there may be a better one.
 
 test/walkthrough.txt is a whole game, and so a spoiler.
 
+## Stopping for the night
+
+`save anna` keeps the game in anna.save, in the current folder, and from then on it saves itself
+before each reply. Plain `save` uses the name that the game already has, or else "norris". A name is
+up to 20 letters, digits or hyphens, and starts with a letter. To carry on another day:
+
+    tmp/main anna
+
+Saving never overwrites another game, and saving under a new name leaves the old file as it stands.
+If a reply begins "(That couldn't be saved.)", play goes on and the next line tries again. If a step
+isn't saved, `quit` has to be typed twice running. The end of input never asks.
+
+The program refuses to start, and exits with 2, if the name is bad or the game is missing,
+unreadable, damaged or in use by another running copy. A game that has been won just shows its
+ending. The empty, hidden file .anna.save.lock is how copies keep out of each other's way. It needn't
+be copied with the game, and can be removed when nothing is running.
+
 ## What's proved
 
 These hold for whatever a line is read as, all the way up to `Sitting.reply`, which main calls.
@@ -76,10 +93,23 @@ These hold for whatever a line is read as, all the way up to `Sitting.reply`, wh
 - A typed wait runs its full length, unless he's cornered.
 - A step, a wait or a question never changes what `again` asks for.
 
-The proofs stop at the words: they say nothing of how a line is read, or of what's printed. They take
-`Situation.meets` as the meaning of a circumstance, and `dawn` and the village's lists as given. They
-cover the calls that return. A shortcut is proved never to meet a step that's unknown or refused, and
-the planner's search to end, but that the program never panics is only tested.
+**Saving**
+
+- Whatever is written for a game reads back as just the same game: the situation, his memory, what
+  `again` and `steps` refer to, his turns of phrase and whether he has won.
+- Once a game has a file, each reply comes after all of the game has been written to it, or else
+  begins "(That couldn't be saved.)".
+- Saving and quitting change nothing in the game.
+- A file that opens is refused once any one byte of it has been changed. No bytes make the decoding
+  panic, and a game that opens has only rules and sights that are true of the village.
+- `quit` ends the program just when the game is as it was last saved (or as it began, if it never
+  was), or the warning still stands. Any other line that isn't blank cancels the warning.
+
+The proofs stop at the words: they say nothing of how a line is read, or of what's printed, but for
+that one line. They take `Situation.meets` as the meaning of a circumstance, and `dawn` and the
+village's lists as given. They cover the calls that return. A shortcut is proved never to meet a
+step that's unknown or refused, and the planner's search to end, but that the program never panics
+is only tested.
 
 ## What's only tested
 
@@ -93,7 +123,16 @@ the planner's search to end, but that the program never panics is only tested.
   step, is part of the reading.
 - All of the telling, including his excuses, the order of `notes`, the width of a line, and that
   typing what `steps` prints repeats the shortcut.
-- The program ends on a win, on `quit` and at the end of its input.
+- The program ends on a win, on quitting and at the end of its input. A quit that doesn't end it
+  gives the warning.
+- Every game that play can reach can be written, and is small enough to be read. After carrying on,
+  each reply is word for word what it would have been.
+- All that the disk does: which file is written, that no other game is overwritten, that a kill, a
+  power cut or a failing disk loses no step that was shown as saved, and that two copies can't keep
+  one game.
+- Names, and the refusal of a file that's cut short or isn't a game.
+- A forged file that opens can be played without a crash.
+- A saved game doesn't grow with the mornings, beyond a few digits.
 
 Foresight, routes, shortcuts and the hint to wait are also compared, over random play, with a plain
 diary of his mornings that's kept apart from his memory (src/diary.tests).
@@ -103,5 +142,6 @@ diary of his mornings that's kept apart from his memory (src/diary.tests).
 src/village/ is the truth about the morning, as a list of rules and sights. src/memory.stet holds the
 ones that he has met, and src/planner.stet searches those alone. src/game.stet takes every step,
 whether it's typed or comes from src/shortcut.stet. src/session.stet turns a command into a reply,
-and src/sitting.stet is one run of the program.
+and src/sitting.stet is one run of the program, with its saving and quitting. src/save_format.stet
+turns a session into bytes, and src/save_file.stet keeps them on the disk. saved/ records the format.
 src/proofs/ has the lemmas for the planner and for shortcuts.
