@@ -2,9 +2,11 @@
 
 ## Open questions about the spec
 
-- **Should a win that couldn't be saved end the program?** A failed save lets play go on, but a win
-  ends it. For now he says that it couldn't be saved and ends, so the game reopens in the porch, or
-  wherever it was last saved.
+- **Should "retrace" try a step that he hasn't experienced, or one that he knows will corner him?**
+  Started late, it can come to one, such as the butcher's door after Major's breakfast. The ticket
+  has him take every step, but rules 1 and 3 outrank it, so he says "Not from here" and stays put.
+- **What should he say when a surprise halts "retrace"?** It's told like any other shortcut, so it
+  ends with '"again" asks for it afresh', though "again" still asks for the last named situation.
 
 ## Rules that must always hold
 
@@ -26,6 +28,9 @@
 12. Saving never overwrites a file that isn't where this game is being kept.
 13. No file, however it was made, crashes the program.
 14. Neither a reply nor starting up gets slower just because a game has gone on for many mornings.
+15. From a fresh morning, "retrace" leaves him just as he stood before the step that got him
+    cornered: the same place, minute, bag, gates and dogs.
+16. When he doesn't set off on a "retrace", no time passes and nothing changes.
 
 ## Other rules
 
@@ -43,6 +48,8 @@
   doesn't, if that works.
 - A save that fails at its very last stage is undone. If the disk refuses that too, the file keeps
   the newer game, whole, though I was told that it couldn't be saved.
+- A win that couldn't be saved says so and still ends the program, so the game reopens wherever it
+  was last saved.
 - A reply says "(That couldn't be saved.)" at most once.
 - "Quit" warns only of steps. A request that went nowhere is saved, since "again" repeats it, but
   isn't worth a warning. Any line with more than spaces in it makes the warning come again.
@@ -61,12 +68,20 @@
 - Waiting has to be experienced in each place, and a walk in each direction. Steps from earlier in
   the same morning count.
 - A shortcut starts from where he stands, and never gives up the morning on purpose.
-- He takes the route that ends soonest, even if it spends a biscuit or the ball, unless he's asked
-  to keep them. Of equally quick routes, he takes the one that gives least away, and then the one
-  with the fewest steps other than waits. He puts off waiting. A biscuit and the ball each count as
-  one thing given away, and delivering the letter doesn't count.
+- "Retrace" repeats the latest morning on which he was cornered, by Vesper too, but not by
+  whistling. It takes every step but the last, typed or skipped, even a pointless one. If a dog
+  corners him on the way, that morning becomes the one to retrace, with any wait that began it.
+- "Retrace" gets "Not from here" if any step couldn't be done when its turn came. So it does if,
+  before anything had surprised him, he'd come to a step that he hasn't experienced, that he knows
+  gets him cornered, or that would end after nine.
+- A game that was saved before there was a "retrace" has no morning to retrace. If it was saved
+  partway through a morning, that one can't be retraced either.
+- To a named situation, he takes the route that ends soonest, even if it spends a biscuit or the
+  ball, unless he's asked to keep them. Of equally quick routes, he takes the one that gives least
+  away, and then the one with the fewest steps other than waits. He puts off waiting. A biscuit and
+  the ball each count as one thing given away, and delivering the letter doesn't count.
 - He spends a biscuit just to pass a minute, if he knows no other way to be there at the time asked.
-- He leaves out any step that he has seen no need for, such as shutting a gate behind him.
+- A route leaves out any step that he has seen no need for, such as shutting a gate behind him.
 - In a summary, a step that's repeated straight away and told in the same words takes one clause,
   with "twice running" or "13 times running". "By way of" names each place once, in the order first
   passed, even if the walk ends there. `steps` still lists every step.
