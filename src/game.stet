@@ -3,10 +3,21 @@ import ./memory { Lesson, Memory, has_lived, has_witness, keeps_all }
 import ./names { Dog, Place }
 import ./rule { Action, Rule, Sight }
 import ./situation { Situation, dawn, nine }
+import ./trail
 import ./village/scenery { can_see, can_see_dog }
 import ./village/village
 
-pub type Game { pub readonly now: Situation, pub readonly memory: Memory }
+pub type Game {
+  pub readonly now: Situation,
+  pub readonly memory: Memory,
+
+  // The steps that he has taken this morning. It's none if a saved game didn't have them all.
+  pub readonly today: List<Action>?,
+
+  // Those of the latest morning on which he was cornered without whistling, less the one that did
+  // it. It's empty if there's no such morning.
+  pub readonly to_retrace: List<Action>,
+}
   // All that he remembers is true of the village.
   claim every lesson in @memory.lessons { village.rules.has(lesson.rule) }
   claim every sight in @memory.sights { scenery.sights.has(sight) }
@@ -26,16 +37,26 @@ pub fn Game.new() -> Game {
 
   var memory = Memory.new()
   _ = look_around(edit memory, dawn())
-  Game { now: dawn(), memory }
+  Game { now: dawn(), memory, today: [], to_retrace: [] }
 }
 
-// For a saved game. Returns none unless it meets the claims on `Game`.
-pub fn Game.restored(now: Situation, take memory: Memory) -> Game? {
+// For a saved game. Returns none unless its situation and memory meet the claims on `Game`. Steps
+// that don't bear them out are dropped, since an older file has none to show for its morning.
+pub fn Game.restored(
+  now: Situation,
+  take memory: Memory,
+  take today: List<Action>,
+  take to_retrace: List<Action>,
+) -> Game? {
   is_true = memory.lessons.all(lesson => village.rules.has(lesson.rule))
     and memory.sights.all(sight => scenery.sights.has(sight))
   is_taken_in =
     memory.places.has(now.place) and scenery.in_view(now).all(sight => memory.sights.has(sight))
-  if is_true and is_taken_in { Game { now, memory } } else { none }
+  if not (is_true and is_taken_in) { return none }
+
+  is_today_whole = trail.end_by_heart(memory, dawn(), today) == now
+  if trail.end_by_heart(memory, dawn(), to_retrace) is none { to_retrace.clear() }
+  Game { now, memory, today: if is_today_whole { today } else { none }, to_retrace }
 }
 
 // Returns none if the action can't be done.
@@ -117,11 +138,16 @@ pub fn Game.act(edit self, action: Action) -> Turn? {
   lesson = @memory.learn(rule, scenery.dogs_in_view(before))
   end = end_of(rule, before)
   match end {
-    :standing(next) => @now = next
+    :standing(next) => {
+      @now = next
+      if edit @today is some(steps) { steps.push(action) }
+    }
     :cornered(dog) => {
       if rule.destination() is some(place) { _ = @memory.notice(place, []) }
       @memory.wake_again(dog)
       @now = dawn()
+      if action != :whistle { @to_retrace = @today else [] }
+      @today = []
     }
     :won => {}
   }

@@ -25,6 +25,26 @@ test "he may stand there at nine, but after that Vesper corners him" {
   expect game.now == dawn() and game.memory.morning == 2
 }
 
+test "he keeps the steps of the morning that got him cornered, all but the last" {
+  steps = [Action.wait, :go(:street), :pat(:major), :go(:office), :go(:street)]
+  var game = game_after(steps)
+  expect game.act(:throw_ball) is none
+  expect game.today == steps and game.to_retrace == []
+  play(edit game, [:go(:green)])
+  expect game.today == [] and game.to_retrace == steps
+
+  // A morning that he gives up is passed over, but not one that runs out.
+  play(edit game, to_green + [:whistle])
+  expect game.today == [] and game.to_retrace == steps
+  play(edit game, waits(61))
+  expect game.to_retrace == waits(60)
+}
+
+test "no first step but a whistle corners him, so there's always something to retrace" {
+  rule = each(village.rules)
+  expect rule.action == :whistle or Game.new().act(rule.action)?.end is not some(:cornered(_))
+}
+
 test "a sight is new only once" {
   var game = Game.new()
   expect game.act(:go(:street))?.new_sights.size == 2

@@ -1,5 +1,5 @@
 // A session as bytes: a heading, the session, and a checksum of both. It holds how things stand,
-// and not how they came about, so it doesn't grow with the mornings.
+// and the steps of just two mornings, so it doesn't grow with the rest.
 import bytes { Bytes }
 import crc
 import ./game { Game }
@@ -27,6 +27,8 @@ data Saved {
   last_goal: List<Condition>?,
   last_steps: List<Action>,
   shortcuts_taken: Int,
+  today: List<Action> = [],
+  to_retrace: List<Action> = [],
 }
 
 Saved is Bytes { is_saved = true }
@@ -95,6 +97,8 @@ fn saved_from(session: Session) -> Saved {
     last_goal: session.last_goal,
     last_steps: session.last_steps,
     shortcuts_taken: session.shortcuts_taken,
+    today: session.game.today else [],
+    to_retrace: session.game.to_retrace,
   }
 }
 
@@ -102,7 +106,7 @@ fn session_from(saved: Saved) -> Session? {
   lessons = try lessons_from(saved.lessons)
   sights = try sights_from(saved.sights)
   memory = try Memory.restored(saved.morning, lessons, sights, saved.places, saved.cornered_by)
-  game = try Game.restored(saved.now, memory)
+  game = try Game.restored(saved.now, memory, saved.today, saved.to_retrace)
   Session.restored(game, saved.is_won, saved.last_goal, saved.last_steps, saved.shortcuts_taken)
 }
 

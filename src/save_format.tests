@@ -1,3 +1,4 @@
+import codec
 import random
 import ./diary { random_goal }
 import ./names { Fact }
@@ -73,6 +74,8 @@ fn fullest() -> Saved {
     last_goal: goal,
     last_steps: List.filled(60, Action.feed(:tiny)),
     shortcuts_taken: most,
+    today: List.filled(60, Action.feed(:tiny)),
+    to_retrace: List.filled(60, Action.feed(:tiny)),
   }
 }
 
@@ -108,6 +111,49 @@ test "a forged file is refused if no game could have been so" {
   }
 
   expect decode(forged(saved)) is none
+}
+
+// The program wrote these before it kept any morning's steps. Pickle has cornered him once.
+const old_file_at_dawn = """
+  456c6576656e20446f67732c204f6e65204d6f726e696e670a8ace0a2c2fdf53d068cd6e8b7c46b299b410fdacfe6062
+  c0bf10c05b72a204cb60ddb3fdbc61eb0101839bea2afa6efac16b35c05b72c0bf1060600101839bea2afa6efac16b35
+  c0a1edc05b726062c0b1ddc0dc810000a203615b2afa6efac0b1ddc05b7261c16186c0990dc0dc81c05b7261c1bf9819
+  f301848e37ac8c44e32afa19e001500100000000000000000000000000000003c0bf10e00261c0b1ddf248d55f
+  """
+
+const old_file_in_street = """
+  456c6576656e20446f67732c204f6e65204d6f726e696e670a8ace0a2c2fdf53d068cd6e8b7c46b299b410fdacfe61c1
+  6b35c05b7262c0bf10c05b72a204cb60ddb3fdbc61eb0102839bea2afa6efac16b35c05b72c0bf1060600101839bea2a
+  fa6efac16b35c0a1edc05b726062c0b1ddc0dc810100a203615b2afa6efac0b1ddc05b7261c16186c0990dc0dc81c05b
+  7261c1bf9819f301848e37ac8c44e32afa19e201500100000000000000000000000000000003c05b7261c1ad42c05b72
+  0261c0b1ddf200c26a
+  """
+
+test "an older file opens, and only a morning that's recorded from its start can be retraced" {
+  is_at_dawn = each(true, false)
+  hex = if is_at_dawn { old_file_at_dawn } else { old_file_in_street }
+  file = codec.from_hex(hex.replace("\n", "")) else panic("it isn't hex")
+  var session = decode(file) else panic("it doesn't open")
+  expect session.game.memory.cornered_by == [:pickle] and session.game.to_retrace == []
+  session.type(if is_at_dawn { "wait; street" } else { "wait" })
+  expect decode(file_of(session)) == session
+  session.type("green")
+  expect session.game.to_retrace == if is_at_dawn { [Action.wait, :go(:street)] } else { [] }
+  session.type("street; green")
+  expect session.game.to_retrace == [:go(:street)]
+}
+
+test "forged steps that he can't have taken are dropped" {
+  steps: List<Action> = each(
+    [:go(:church)],
+    [:whistle],
+    [:wait],
+    [:go(:street), :go(:green)],
+    List.filled(10_000, Action.go(:street)),
+  )
+  saved = Saved { ..saved_from(sample()), today: steps, to_retrace: steps }
+  session = decode(forged(saved)) else panic("it's in range")
+  expect session.game.today is none and session.game.to_retrace == []
 }
 
 test "a forged game that does open can be played" (seed: u32, now: Situation, steps: List<Action>) {
