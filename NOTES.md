@@ -69,8 +69,7 @@
   the same morning count.
 - A shortcut starts from where he stands, and never gives up the morning on purpose.
 - "Retrace" repeats the latest morning on which he was cornered, by Vesper too, but not by
-  whistling. It takes every step but the last, typed or skipped, even a pointless one. If a dog
-  corners him on the way, that morning becomes the one to retrace, with any wait that began it.
+  whistling. It takes every step but the last, typed or skipped, even a pointless one.
 - "Retrace" gets "Not from here" if any step couldn't be done when its turn came. So it does if,
   before anything had surprised him, he'd come to a step that he hasn't experienced, that he knows
   gets him cornered, or that would end after nine.

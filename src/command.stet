@@ -11,6 +11,7 @@ pub type Command =
   | skip_to(goal: List<Condition>)
   | get_here(Thing)  // a shortcut if he knows a route, and otherwise a single step
   | again
+  | retrace
   | ask(Question)
   | save(name: Text?)  // as it was typed, so it may not be a good one
   | quit
@@ -60,6 +61,7 @@ fn read_command(edit words: Words, context: Context) -> Command {
   if words.read("whistle, give up, restart") { return :act(:whistle) }
   if words.read("wait, wait for, z") { return read_wait(edit words, context.minute) }
   if words.read("again, g, carry on, continue") { return :again }
+  if words.read("retrace") { return :retrace }
   if words.read("get, fetch, reach, skip, be") {
     goal = request.read_goal(edit words)
     return if thing_to_hand(goal, context.place) is some(thing) {

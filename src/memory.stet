@@ -160,6 +160,13 @@ pub fn Memory.foresee(self, now: Situation, action: Action) -> Foresight? {
   Foresight { rank: lesson.rule.rank, next: try now.after(change) }
 }
 
+// How many of these steps he foresees, before the first that he doesn't.
+pub fn Memory.count_foreseen(self, start: Situation, route: [Action]) -> Size {
+  var now = start
+  for done, action in route { now = @foresee(now, action)?.next else return done }
+  route.size
+}
+
 // Exactly what he foresees, said plainly. The planner's claims are in terms of this.
 pub spec fn Memory.expectation(self, now: Situation, action: Action) -> Foresight? {
   opaque

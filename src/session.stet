@@ -10,7 +10,7 @@ import ./page { Page, series }
 import ./planner { Reach, has_route, is_best }
 import ./refusal
 import ./rule { Action }
-import ./shortcut { is_familiar, tried, typed }
+import ./shortcut { Journey, is_familiar, tried, typed }
 import ./situation { Condition, Situation, describe }
 import ./summary
 import ./village/scenery
@@ -77,6 +77,7 @@ pub fn Session.obey(edit self, order: Command) -> Page {
     } else {
       page.say("He hasn't been asked to get anywhere yet.")
     }
+    :retrace => @retrace(edit page)
     :ask(question) => @answer(edit page, question)
     // Saving and quitting are for the sitting to deal with.
     :save(_) | :quit | :nothing => return page
@@ -95,6 +96,7 @@ pub spec fn obeys(was: Session, now: Session, order: Command) -> Bool {
     :skip_to(goal) => skips_to(was, now, goal)
     :get_here(thing) => gets(was, now, thing)
     :again => if was.last_goal is some(goal) { skips_to(was, now, goal) } else { now == was }
+    :retrace => retraces(was, now)
   }
 }
 
@@ -142,6 +144,11 @@ spec fn is_shortcut(was: Game, steps: [Action], now: Game, goal: [Condition]) ->
     and now == typed(was, steps)
     and (is_familiar(was, steps, ends_in_news: true)
       or (is_familiar(was, steps, ends_in_news: false) and now.now.meets_all(goal)))
+}
+
+// What "again" asks for stays as it was.
+spec fn retraces(was: Session, now: Session) -> Bool {
+  now.last_goal == was.last_goal and now.is_won == was.is_won
 }
 
 fn context_at(now: Situation) -> Context {
@@ -195,8 +202,25 @@ fn Session.skip_to(edit self, edit page: Page, goal: [Condition]) {
   }
 
   journey = shortcut.follow(edit @game, route)
-  @last_steps = journey.turns.map(turn => turn.lesson.rule.action)
+  @recount(edit page, journey, goal)
   prove @last_steps == route[..journey.turns.size]
+}
+
+fn Session.retrace(edit self, edit page: Page) {
+  claim retraces(old self, self)
+
+  if @game.to_retrace.is_empty() {
+    page.say("There's no morning to retrace yet.")
+  } else if shortcut.retrace(edit @game) is some(journey) {
+    @recount(edit page, journey, [:at(@game.now.place)])
+  } else {
+    page.say("'Not from here. Try \"whistle\", and then \"retrace\".'")
+  }
+}
+
+// Tells of a shortcut that he has just taken, and keeps it for "steps".
+fn Session.recount(edit self, edit page: Page, journey: Journey, goal: [Condition]) {
+  @last_steps = journey.turns.map(turn => turn.lesson.rule.action)
   summary.tell(edit page, journey, goal, @game, mood: @shortcuts_taken)
   @shortcuts_taken += 1
 }
@@ -249,6 +273,7 @@ const help = """
     get to the church by nine with the sausage  get to the street at 8:20
     get to the lane with two biscuits and the garden gate shut
     again (asks for the same situation)         steps (spells out the last one)
+    retrace (repeats the morning that got him cornered, all but its last step)
   Things to ask, which take no time:
     look, bag, map, dogs, notes (what he has learned), help, quit
   To stop for the night:

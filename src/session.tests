@@ -2,6 +2,7 @@ import random
 import ./diary { random_goal }
 import ./playing { random_action }
 import ./situation { dawn }
+import ./trail
 
 fn Session.reply(edit self, line: Str) -> Page {
   order = @read(line) catch puzzled { return Page.of(puzzled.message) }
@@ -103,6 +104,83 @@ test "a long wait ends when the morning does" {
   expect session.game.now == dawn() and session.game.memory.morning == 2
 }
 
+const to_tiny = "{to_green}; alley"
+const not_from_here = "'Not from here. Try \"whistle\", and then \"retrace\".'"
+
+test "\"retrace\" takes him back to just before the dog, by the very same steps" {
+  var session = Session.new()
+  _ = session.type("street; pat major; feed pickle; wait 4; green; open gate")
+  stood = session.game.now
+  reply = session.type("alley; street; whistle; Retrace.")
+  expect reply.contains("So here I am, on the green. I used to like dogs.' THE GREEN")
+  expect session.game.now == stood
+  expect session.type("steps")
+    .contains("High Street pat Major give Pickle a biscuit wait 4 go to the green open the garden")
+  expect session.type("help").contains("retrace")
+}
+
+test "\"retrace\" never changes what \"again\" asks for" {
+  var session = Session.new()
+  expect session.type("{to_tiny}; retrace; again").starts_with("He hasn't been asked")
+  expect session.type("whistle; get to the street; whistle; retrace; whistle; again")
+    .contains("So here I am, in the High Street.")
+}
+
+test "with no morning to retrace, nothing changes" {
+  var session = Session.new()
+  _ = session.type(each("look", "street", "street; whistle"))
+  before = copy session
+  expect session.type("retrace")
+    == "There's no morning to retrace yet. {narration.status(before.game)}"
+  expect session == before
+}
+
+// Major corners him on the way out.
+const to_major = "street; wait 18; butchers; take sausage; street"
+
+// After this, nothing that the clock brings to the High Street or the green can surprise him.
+const seen_all = "street; wait 23; feed pickle; green; wait 11; whistle"
+
+// Where every step could be done, one of them isn't a step that a shortcut may use.
+table OutOfStep | can_be_done: Bool | commands: Text {
+  wrong_place   | false             | "{to_tiny}; street"
+  fed_already   | false             | "{to_tiny}; street; feed pickle; office"
+  major_gone    | false             | "street; wait 10; pat major; green; street; wait 20; whistle; wait 10"
+  gone_unseen   | false             | "street; wait 10; pat major; green; wait 10"
+  untried_walk  | true              | "street; pat major; green; {to_green}"
+  untried_time  | true              | "{seen_all}; {to_major}; wait 5"
+  untried_dog   | true              | "{seen_all}; {to_green}; lane; farm; towpath; wait 22"
+  known_corner  | true              | "{seen_all}; street; butchers; {to_major}; wait 5"
+  past_nine     | true              | "wait 70; wait"
+}
+
+test "he doesn't set off if a step couldn't be done or isn't safely known, and nothing changes" {
+  attempt = each(OutOfStep.all)
+  var session = Session.new()
+  _ = session.type(attempt.commands)
+  expect trail.can_be_done(session.game.now, session.game.to_retrace) == attempt.can_be_done
+  before = copy session
+  expect session.type("retrace") == "{not_from_here} {narration.status(before.game)}"
+  expect session == before
+}
+
+test "a late start works if he foresees it all" {
+  var session = Session.new()
+  expect session.type("{to_major}; wait 4; retrace").contains("So here I am, at the butcher's.")
+  expect session.game.now.minute == 8 * 60 + 30 and session.game.now.is_so(:has_sausage)
+}
+
+test "a surprise halts \"retrace\", even on the way to a step that he couldn't foresee" {
+  var session = Session.new()
+  reply = session.type("{to_major}; wait 10; retrace")
+  expect reply.contains("stood about until 8:25. Same as ever. Only... hang on.' Major")
+  expect reply.contains("the shortcut has stopped")
+  expect session.type("steps").contains("typing: go to the High Street wait 13 [Morning 2, 8:25")
+
+  // It won't surprise him twice, so the next time he'd get as far as the butcher's door.
+  expect session.type("whistle; wait 10; retrace").starts_with(not_from_here)
+}
+
 table Impossible | request: Str                          | excuse: Str {
   never_been     | "get to the farm with the ball"       | "to end up in the farmyard, or with the ball."
   too_late       | "get to the church by 8:20"           | "From a fresh morning I could do it by 8:19."
@@ -153,8 +231,8 @@ test "a wait tells what changes meanwhile" {
 
 const vocabulary = """
   get;get to;go;take;give;open;shut;pat;feed;throw;wait;until;again;steps;notes;dogs;map;bag;look;
-  whistle;with;without;and;by;at;after;to;past;half;nine;8:20;2;0;biscuit;gate;garden gate;ball;
-  letter;sausage;lavender;street;green;garden;lane;church;Pickle;Duchess;fed;penned;é
+  retrace;whistle;with;without;and;by;at;after;to;past;half;nine;8:20;2;0;biscuit;gate;garden gate;
+  ball;letter;sausage;lavender;street;green;garden;lane;church;Pickle;Duchess;fed;penned;é
   """
 
 test "any jumble of words gets a reply that fits the screen" (lines: List<[u8; 4]>) {

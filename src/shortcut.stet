@@ -6,6 +6,7 @@ import ./memory { Foresight, Memory, has_lived, keeps_all }
 import ./names { Dog }
 import ./rule { Action }
 import ./situation { Situation }
+import ./trail
 import ./village/scenery { can_see, can_see_dog }
 import ./village/village
 
@@ -67,6 +68,22 @@ pub fn follow(edit game: Game, route: [Action]) -> Journey {
   }
 
   Journey { turns, is_surprised: false }
+}
+
+// Repeats the morning that got him cornered, from where he stands. Returns none if he doesn't set
+// off.
+pub fn retrace(edit game: Game) -> Journey? {
+  route = game.to_retrace
+  if route.is_empty() or not trail.can_be_done(game.now, route) { return none }
+
+  // At another time of the morning, he may not foresee every step. He can't take such a step, or
+  // halt for it, so then he only sets off if a surprise would halt him first.
+  foreseen = game.memory.count_foreseen(game.now, route)
+  var after = game
+  journey = follow(edit after, route[..foreseen])
+  if foreseen < route.size and not journey.is_surprised { return none }
+  game = after
+  journey
 }
 
 fn is_surprise(expected: Foresight, turn: Turn) -> Bool {

@@ -5,6 +5,18 @@ import ./situation { Situation }
 import ./village/scenery
 import ./village/village
 
+// Whether each step could be done when its turn came. No turn comes after the morning has ended.
+pub fn can_be_done(start: Situation, steps: [Action]) -> Bool {
+  var now = start
+  for action in steps {
+    rule = village.rule_for(now, action) else return false
+    :goes_on(change) = rule.outcome else break
+    now = now.after(change) else break
+  }
+
+  true
+}
+
 // Where these steps really lead. Returns none unless each leaves him standing, and would teach him
 // nothing: no rule, no witness and no sight.
 pub fn end_by_heart(memory: Memory, start: Situation, steps: [Action]) -> Situation? {
