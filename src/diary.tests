@@ -16,7 +16,13 @@ pub data Diary {
 
   // The rank of a rule, and a dog that was there.
   watched: Set<(Int, Dog)> = Set(),
+
+  // Every step of every morning that has ended, and of this one.
+  mornings: List<List<Entry>> = [],
+  today: List<Entry> = [],
 }
+
+pub data Entry { stood: Situation, action: Action }
 
 pub fn Diary.new() -> Diary { Diary { game: Game.new() } }
 
@@ -28,7 +34,8 @@ pub fn Diary.type(edit self, action: Action) -> Bool {
     if sight.dog is some(dog) { @watched.add((rule.rank, dog)) }
   }
 
-  _ = @game.act(action)
+  @today.push(Entry { stood: @game.now, action })
+  if @game.act(action)?.end is some(:cornered(_)) { @mornings.push(replace(edit @today, [])) }
   @lived.push_unique(rule)
   for sight in scenery.in_view(@game.now) { @seen.push_unique(sight) }
   @lived.size + @seen.size > known
@@ -49,6 +56,11 @@ pub fn Diary.expects(self, now: Situation, action: Action) -> Situation? {
   }
 
   now.after(change)
+}
+
+// The latest morning on which he was cornered, passing over those that he gave up.
+pub fn Diary.last_cornering(self) -> read List<Entry>? {
+  @mornings.last_where(morning => morning.last()?.action != :whistle)
 }
 
 pub fn random_goal(edit rng: random.Rng) -> List<Condition> {

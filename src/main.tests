@@ -211,7 +211,7 @@ test "carrying on begins with the title, a waking and a look" with scenarios {
 test "wherever he breaks off, each later reply is the same" (seed: u32) with scenarios {
   set_time_limit(120s)
   var rng = random.new(seed), session = Session.new(), lines = List<Text>(), expected = ""
-  asides: List<Text> = ["again", "steps", "notes", "dogs", "map", "bag", "whistle"]
+  asides: List<Text> = ["again", "steps", "notes", "dogs", "map", "bag", "whistle", "retrace"]
   for _ in 0..40 {
     line = match rng.below(8) {
       0 => "get {describe(random_goal(edit rng))}"
@@ -230,6 +230,15 @@ test "wherever he breaks off, each later reply is the same" (seed: u32) with sce
     var printed = ""
     for sitting in lines.chunks(1 + rng.below(12)) { printed.add(replies("anna", sitting)) }
     expect printed == expected
+  })
+}
+
+test "a morning that's played over several nights can be retraced on another" with scenarios {
+  with_game(() => {
+    _ = replies("", ["street", "save anna", "pat major"])
+    _ = replies("anna", ["feed pickle", "green", "alley", "wait"])
+    _ = replies("anna", ["whistle"])
+    expect replies("anna", ["retrace"]).ends_with("[Morning 3, 8:07, the green, 2 biscuits]\n\n")
   })
 }
 

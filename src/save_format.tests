@@ -167,7 +167,12 @@ test "a forged game that does open can be played" (seed: u32, now: Situation, st
     lesson.witnesses.retain(_ => rng.below(8) > 0)
   }
 
+  saved.to_retrace =
+    [Action.wait, :go(:street), :feed(:pickle), :go(:green)].first_items(rng.below(5))
   var session = decode(forged(saved)) else panic("it's in range")
-  session.type("again; steps; notes; dogs; map; bag; look; get {describe(random_goal(edit rng))}")
+  session.type(
+    "retrace; again; steps; notes; dogs; map; bag; look; get {describe(random_goal(edit rng))}"
+  )
   session.type("get to {clock(eight + rng.below(61))}; wait 5; whistle; get to the street")
+  session.type("whistle; retrace; wait 70; retrace")
 }

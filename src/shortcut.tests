@@ -65,3 +65,52 @@ test "a shortcut is old steps, typed out, up to the first new thing" (seed: u32)
     expect is_new or skipping.now.meets_all(goal)
   }
 }
+
+// Types out the last cornering but for its last step, up to the first new thing. Returns how many
+// steps that was and whether it ended in one, or none if he wouldn't set off.
+fn Diary.retype(edit self) -> (Int, Bool)? {
+  morning = try @last_cornering()
+  route = morning[..morning.size - 1].map(entry => entry.action)
+  var heedless = copy @game
+  for action in route {
+    if (try heedless.act(action)).end is :cornered(_) { break }
+  }
+
+  for done, action in route {
+    if @expects(@game.now, action) is none { return none }
+    if @type(action) { return (done + 1, true) }
+  }
+
+  (route.size, false)
+}
+
+test "from any start, he retraces just what a diary of his mornings would" (seed: u32) {
+  set_time_limit(120s)
+  var rng = random.new(seed), diary = Diary.new()
+  for _ in 0..16 {
+    diary.wander(rng.below(40), edit rng)
+    if rng.below(4) > 0 {
+      for action in [Action.whistle] + waits(rng.below(12)) { _ = diary.type(action) }
+    }
+
+    var retracing = copy diary.game, by_hand = copy diary
+    expected = by_hand.retype()
+    expect retrace(edit retracing).map(journey => (Int(journey.turns.size), journey.is_surprised))
+      == expected
+    if expected is not none { diary = by_hand }
+    expect retracing == diary.game
+  }
+}
+
+test "from a fresh morning, he retraces to just where he stood before the dog" (seed: u32) {
+  set_time_limit(120s)
+  var rng = random.new(seed), diary = Diary.new()
+  for _ in 0..16 {
+    diary.wander(rng.below(40), edit rng)
+    _ = diary.type(:whistle)
+    morning = diary.last_cornering() else continue
+    var game = copy diary.game
+    expect retrace(edit game)?.is_surprised == false
+    expect game.now == morning.last()?.stood
+  }
+}
