@@ -3,7 +3,7 @@ import ./memory { Lesson, Memory, has_lived, has_witness, keeps_all }
 import ./names { Dog, Place }
 import ./rule { Action, Rule, Sight }
 import ./situation { Situation, dawn, nine }
-import ./trail
+import ./trail { known_end, known_step }
 import ./village/scenery { can_see, can_see_dog }
 import ./village/village
 
@@ -26,6 +26,14 @@ pub type Game {
   claim @memory.places.has(@now.place)
   claim every sight in scenery.sights { not can_see(@now, sight) or @memory.sights.has(sight) }
 
+  // He knows both mornings by heart, and today's steps lead to where he stands.
+  claim if @today is some(steps) { known_end(@memory, dawn(), steps) == @now }
+  claim (@today == []) == (@now == dawn())
+  claim known_end(@memory, dawn(), @to_retrace) is not none
+
+// Where `to_retrace` left him.
+pub spec fn Game.before_the_dog(self) -> Situation? { known_end(@memory, dawn(), @to_retrace) }
+
 pub type End = standing(Situation) | cornered(Dog) | won
 
 // One step, and what came of it.
@@ -33,6 +41,7 @@ pub data Turn { before: Situation, lesson: Lesson, end: End, new_sights: List<Si
 
 pub fn Game.new() -> Game {
   claim result.now == dawn() and result.memory.lessons.is_empty()
+  claim result.today == [] and result.to_retrace == []
   claim every sight in result.memory.sights { can_see(dawn(), sight) }
 
   var memory = Memory.new()
@@ -48,12 +57,23 @@ pub fn Game.restored(
   take today: List<Action>,
   take to_retrace: List<Action>,
 ) -> Game? {
+  // Nothing is dropped from a real game.
+  claim every was: Game {
+    if was.now == now
+        and was.memory == memory
+        and (was.today else []) == old today
+        and was.to_retrace == old to_retrace {
+      result == was
+    }
+  }
+
   is_true = memory.lessons.all(lesson => village.rules.has(lesson.rule))
     and memory.sights.all(sight => scenery.sights.has(sight))
   is_taken_in =
     memory.places.has(now.place) and scenery.in_view(now).all(sight => memory.sights.has(sight))
   if not (is_true and is_taken_in) { return none }
 
+  if now == dawn() { today.clear() }
   is_today_whole = trail.end_by_heart(memory, dawn(), today) == now
   if trail.end_by_heart(memory, dawn(), to_retrace) is none { to_retrace.clear() }
   Game { now, memory, today: if is_today_whole { today } else { none }, to_retrace }
@@ -129,6 +149,25 @@ pub fn Game.act(edit self, action: Action) -> Turn? {
     }
   }
 
+  // Each step that leaves him standing joins today's. Being cornered, but not by whistling, makes
+  // them the ones to retrace, and they end just where he stood. Nothing else touches those.
+  claim match result?.end {
+    some(:standing(_)) => if old @today is some(steps) {
+      @today is some(more) and more == steps + [action]
+    } else {
+      @today is none
+    }
+    some(:cornered(_)) => @today == []
+    some(:won) | none => @today == old @today
+  }
+
+  claim if result?.end is some(:cornered(_)) and action != :whistle {
+    @to_retrace == (old @today else []) and (old @today is none or @before_the_dog() == old @now)
+  } else {
+    @to_retrace == old @to_retrace and @before_the_dog() == (old self).before_the_dog()
+  }
+
+  spec was = self
   before = @now
   rule = try village.rule_for(before, action)
   prove every known in @memory.lessons { known.rule.rank != rule.rank or known.rule == rule } by {
@@ -152,7 +191,12 @@ pub fn Game.act(edit self, action: Action) -> Turn? {
     :won => {}
   }
 
-  Turn { before, lesson, end, new_sights: look_around(edit @memory, @now) }
+  new_sights = look_around(edit @memory, @now)
+  proof trail.stays_known(was.memory, @memory, dawn(), was.to_retrace)
+  proof trail.stays_known(was.memory, @memory, dawn(), was.today else [])
+  proof trail.grows_by_a_step(@memory, dawn(), was.today else [], action)
+  prove if end is :standing(next) { known_step(@memory, before, action) == next }
+  Turn { before, lesson, end, new_sights }
 }
 
 // A step that runs past nine is finished, and so remembered, and then Vesper comes for his post.

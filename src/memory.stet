@@ -162,9 +162,31 @@ pub fn Memory.foresee(self, now: Situation, action: Action) -> Foresight? {
 
 // How many of these steps he foresees, before the first that he doesn't.
 pub fn Memory.count_foreseen(self, start: Situation, route: [Action]) -> Size {
+  claim result <= route.size and @end_of_route(start, route[..result]) is not none
+  claim (result == route.size) == (@end_of_route(start, route) is not none)
+
   var now = start
-  for done, action in route { now = @foresee(now, action)?.next else return done }
+  for done, action in route {
+    invariant @end_of_route(start, route[..done]) == now
+    invariant @end_of_route(now, route[done..]) == @end_of_route(start, route)
+
+    now = @foresee(now, action)?.next else return done
+    proof one_step_further(self, start, route[..done + 1])
+  }
+
   route.size
+}
+
+proof fn one_step_further(memory: Memory, start: Situation, route: [Action]) {
+  require route.size > 0
+  claim if memory.end_of_route(start, route[..route.size - 1]) is some(end) {
+    memory.end_of_route(start, route) == memory.expectation(end, route[route.size - 1])?.next
+  }
+
+  if route.size > 1 and memory.expectation(start, route[0]) is some(step) {
+    prove route[..route.size - 1][1..] == route[1..][..route.size - 2]
+    one_step_further(memory, step.next, route[1..])
+  }
 }
 
 // Exactly what he foresees, said plainly. The planner's claims are in terms of this.

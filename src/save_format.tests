@@ -156,6 +156,11 @@ test "forged steps that he can't have taken are dropped" {
   expect session.game.today is none and session.game.to_retrace == []
 }
 
+test "at dawn, he has taken no steps yet, whatever a forged file says" {
+  saved = Saved { ..saved_from(Session.new()), today: [:go(:church)] }
+  expect decode(forged(saved)) == Session.new()
+}
+
 test "a forged game that does open can be played" (seed: u32, now: Situation, steps: List<Action>) {
   set_time_limit(120s)
   var rng = random.new(seed), saved = Saved { ..fullest(), now, last_steps: steps, last_goal: [] }

@@ -10,8 +10,8 @@ import ./page { Page, series }
 import ./planner { Reach, has_route, is_best }
 import ./refusal
 import ./rule { Action }
-import ./shortcut { Journey, is_familiar, tried, typed }
-import ./situation { Condition, Situation, describe }
+import ./shortcut { Journey, is_familiar, is_retrace, sets_off_as_he_should, tried, typed }
+import ./situation { Condition, Situation, dawn, describe }
 import ./summary
 import ./village/scenery
 import ./village/village
@@ -146,9 +146,17 @@ spec fn is_shortcut(was: Game, steps: [Action], now: Game, goal: [Condition]) ->
       or (is_familiar(was, steps, ends_in_news: false) and now.now.meets_all(goal)))
 }
 
-// What "again" asks for stays as it was.
+// Unless he sets off, nothing changes, and what "again" asks for never does. From a fresh morning
+// he ends just as he stood before the dog.
 spec fn retraces(was: Session, now: Session) -> Bool {
-  now.last_goal == was.last_goal and now.is_won == was.is_won
+  sets_off = now != was
+  sets_off_as_he_should(was.game, sets_off)
+    and if sets_off {
+      now.last_goal == was.last_goal
+        and now.is_won == was.is_won
+        and is_retrace(was.game, now.last_steps, now.game)
+        and (was.game.now != dawn() or was.game.before_the_dog() == now.game.now)
+    }
 }
 
 fn context_at(now: Situation) -> Context {

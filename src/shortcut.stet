@@ -2,11 +2,11 @@
 part proofs/shortcut
 
 import ./game { Game, Turn }
-import ./memory { Foresight, Memory, has_lived, keeps_all }
+import ./memory { Foresight, Memory, has_lived, has_witness, keeps_all }
 import ./names { Dog }
 import ./rule { Action }
-import ./situation { Situation }
-import ./trail
+import ./situation { Situation, dawn }
+import ./trail { is_possible, known_end, known_step }
 import ./village/scenery { can_see, can_see_dog }
 import ./village/village
 
@@ -40,6 +40,9 @@ pub fn follow(edit game: Game, route: [Action]) -> Journey {
   // forgets nothing, so the same thing can't halt him twice.
   claim is_familiar(old game, route[..result.turns.size], result.is_surprised)
 
+  // Steps that he knows by heart hold no surprise.
+  claim if known_end(old game.memory, old game.now, route) is not none { not result.is_surprised }
+
   // The turns name the steps that he took.
   claim every i, turn in result.turns { turn.lesson.rule.action == route[i] }
   claim keeps_all(old game.memory, game.memory)
@@ -54,7 +57,10 @@ pub fn follow(edit game: Game, route: [Action]) -> Journey {
     invariant knows_the_same(start.memory, game.memory)
     invariant start.memory.end_of_route(game.now, route[done..])
       == start.memory.end_of_route(start.now, route)
+    invariant known_end(start.memory, start.now, route) is none
+      or known_end(start.memory, game.now, route[done..]) is not none
 
+    proof known_is_no_news(start.memory, game, action)
     proof expects_the_same(start.memory, game.memory, game.now, action)
     proof memory_is_reliable(game, action)
     proof only_news_surprises(game, action)
@@ -73,6 +79,19 @@ pub fn follow(edit game: Game, route: [Action]) -> Journey {
 // Repeats the morning that got him cornered, from where he stands. Returns none if he doesn't set
 // off.
 pub fn retrace(edit game: Game) -> Journey? {
+  claim if result is some(journey) {
+    is_retrace(old game, journey.turns.map(turn => turn.lesson.rule.action), game)
+  } else {
+    game == old game
+  }
+
+  claim sets_off_as_he_should(old game, result is not none)
+  claim keeps_all(old game.memory, game.memory)
+  claim if result is some(journey) and old game.now == dawn() {
+    not journey.is_surprised and (old game).before_the_dog() == game.now
+  }
+
+  proof known_is_foreseen(game, game.now, game.to_retrace)
   route = game.to_retrace
   if route.is_empty() or not trail.can_be_done(game.now, route) { return none }
 
@@ -84,6 +103,25 @@ pub fn retrace(edit game: Game) -> Journey? {
   if foreseen < route.size and not journey.is_surprised { return none }
   game = after
   journey
+}
+
+// These steps begin the morning to retrace, typing them gives the same game, and they go on until
+// they teach him something or that morning runs out.
+pub spec fn is_retrace(was: Game, steps: [Action], now: Game) -> Bool {
+  steps.size > 0
+    and steps.is_prefix_of(was.to_retrace)
+    and now == typed(was, steps)
+    and (is_familiar(was, steps, ends_in_news: true)
+      or (is_familiar(was, steps, ends_in_news: false) and steps == was.to_retrace))
+}
+
+// He never does without a morning whose steps could all be done. Given one, he always does if he
+// foresees them all. A fresh morning is enough for both.
+pub spec fn sets_off_as_he_should(game: Game, sets_off: Bool) -> Bool {
+  if game.to_retrace.is_empty() { return not sets_off }
+  if game.now == dawn() { return sets_off }
+  if not is_possible(game.now, game.to_retrace) { return not sets_off }
+  sets_off or game.memory.end_of_route(game.now, game.to_retrace) is none
 }
 
 fn is_surprise(expected: Foresight, turn: Turn) -> Bool {

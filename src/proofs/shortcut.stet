@@ -63,3 +63,52 @@ proof fn one_more_step(game: Game, route: [Action], done: Size, is_new: Bool) {
     route[..done + 1][..i] == route[..i] and route[..done][..i] == route[..i]
   }
 }
+
+proof fn known_is_no_news(was: Memory, game: Game, action: Action) {
+  require keeps_all(was, game.memory)
+  claim if known_step(was, game.now, action) is some(next)
+      and tried(game, action) returns (after, _) {
+    after.now == next and not is_news(game, action)
+  }
+}
+
+// Steps that he knows by heart can all be done, and he foresees just where they lead.
+proof fn known_is_foreseen(game: Game, start: Situation, route: [Action]) {
+  claim if known_end(game.memory, start, route) is some(end) {
+    is_possible(start, route) and game.memory.end_of_route(start, route) == end
+  }
+
+  if route.first() is some(first) and known_step(game.memory, start, first) is some(next) {
+    known_step_is_foreseen(game, start, first)
+    known_is_foreseen(game, next, route[1..])
+  }
+}
+
+proof fn known_step_is_foreseen(game: Game, now: Situation, action: Action) {
+  claim if known_step(game.memory, now, action) is some(next) {
+    game.memory.expectation(now, action)?.next == next
+  }
+
+  if known_step(game.memory, now, action) is not none
+      and village.rule_for(now, action) is some(rule) {
+    memory = game.memory
+    prove has_lived(memory.lessons, rule)
+    prove every lesson in memory.lessons {
+      memory.goes_by(lesson, now, action) == (lesson.rule == rule)
+    } by {
+      village.rank_names_one_rule(lesson.rule, rule)
+    }
+
+    prove every lesson in memory.lessons {
+      if lesson.rule == rule {
+        every dog: Dog {
+          has_witness(memory.lessons, rule, dog) == lesson.witnesses.has(dog)
+        }
+      }
+    }
+
+    prove every lesson in memory.lessons {
+      lesson.rule != rule or memory.knows_the_dogs(lesson, now)
+    }
+  }
+}
