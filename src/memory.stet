@@ -184,7 +184,6 @@ proof fn one_step_further(memory: Memory, start: Situation, route: [Action]) {
   }
 
   if route.size > 1 and memory.expectation(start, route[0]) is some(step) {
-    prove route[..route.size - 1][1..] == route[1..][..route.size - 2]
     one_step_further(memory, step.next, route[1..])
   }
 }

@@ -142,13 +142,7 @@ fn sights_from(keys: [SightKey]) -> List<Sight>? {
   sights
 }
 
-proof fn is_restored(session: Session) {
-  claim session_from(saved_from(session)) == session
-
-  saved = saved_from(session)
-  prove lessons_from(saved.lessons) == session.game.memory.lessons
-  prove sights_from(saved.sights) == session.game.memory.sights
-}
+proof fn is_restored(session: Session) { claim session_from(saved_from(session)) == session }
 
 proof fn keys_differ() {
   claim every one in village.rules {

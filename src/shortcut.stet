@@ -51,9 +51,7 @@ pub fn follow(edit game: Game, route: [Action]) -> Journey {
   var turns = List<Turn>()
   for done, action in route {
     invariant turns.size == done and game == typed(start, route[..done])
-    invariant every i in 0..done { goes_as_remembered(typed(start, route[..i]), route[i]) }
     invariant is_familiar(start, route[..done], ends_in_news: false)
-    invariant every i, turn in turns { turn.lesson.rule.action == route[i] }
     invariant knows_the_same(start.memory, game.memory)
     invariant start.memory.end_of_route(game.now, route[done..])
       == start.memory.end_of_route(start.now, route)

@@ -17,7 +17,6 @@ pub proof fn grows_by_a_step(memory: Memory, start: Situation, steps: [Action], 
   }
 
   if steps.first() is some(first) and known_step(memory, start, first) is some(next) {
-    prove (steps + [action])[1..] == steps[1..] + [action]
     grows_by_a_step(memory, next, steps[1..], action)
   }
 }
