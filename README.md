@@ -20,6 +20,7 @@ Type one command on each line. `help` lists them all.
 | give up this morning | `whistle` |
 | skip ahead | `get to the church by nine with the sausage`, `get the ball`, `get to the street at twenty past`, `get to the lane with two biscuits and the garden gate shut` |
 | ask for the same situation again | `again` |
+| go back to just before the dog | `retrace` |
 | see the last shortcut as typed commands | `steps` |
 | see what he has and knows | `look`, `bag`, `map`, `dogs`, `notes` |
 
@@ -35,6 +36,15 @@ Two things that each worked may not work together. At the first thing that's new
 shortcut stops and you have control again. He remembers that too, and plans around it next time. If
 he knows no route, he says what's missing, and no time passes. He may hint at an experiment, but a
 hint is only a guess: it may not work, and there may be a better one.
+
+When a dog has cornered him, `retrace` takes every step of that morning again, except the one that
+did it. A morning given up by whistling is passed over. He starts from where he stands, so `wait 3`
+and then `retrace` plays the same morning three minutes later. It's a shortcut like any other: it
+stops at anything new, and `steps` lists it, but it never changes what `again` asks for.
+
+He says "Not from here", and no time passes, if a step couldn't be done when its turn came. He says
+the same if a late start would bring him to a step that he has never taken in those circumstances,
+or that he knows would end the morning. You have to type that experiment yourself.
 
 test/walkthrough.txt is a whole game, and so a spoiler.
 
@@ -67,11 +77,23 @@ These hold for whatever a line is read as, all the way up to `Sitting.reply`, wh
 - A shortcut leaves the game, memory included, just as taking its steps one by one would.
 - It halts at the first step that goes otherwise than he foresaw or shows him a new sight, and at no
   other. That's exactly the first step that teaches him a new rule or sight, so the same thing never
-  surprises him twice. If it doesn't halt, it ends where you asked.
+  surprises him twice. If it doesn't halt, it ends where you asked, or for `retrace`, at the last step
+  of that morning but one.
 - If he foresees any route to what you asked for, he sets off on the best: the one that ends
   soonest, then has the fewest feeds and throws, then has the fewest steps other than waits.
 - That goes for `get the ball` in the garden and `get the sausage` in the butcher's too. They're a
   single step just when he hasn't got the thing and foresees no route to it.
+
+**Retracing**
+
+- The steps to retrace are all those, typed or skipped, of the latest morning on which he was
+  cornered other than by whistling, less the last. There are none if that morning began in an older
+  saved game, which hadn't recorded it.
+- From a fresh morning, if there are any, `retrace` takes them all and leaves him just as he stood
+  before the step that got him cornered.
+- From anywhere, he takes those steps in order, and no others. He never sets off if one couldn't be
+  done when its turn came. Otherwise he always does if he foresees them all.
+- When he doesn't set off, nothing changes. What `again` asks for never does.
 
 **His memory**
 
@@ -96,7 +118,8 @@ These hold for whatever a line is read as, all the way up to `Sitting.reply`, wh
 **Saving**
 
 - Whatever is written for a game reads back as just the same game: the situation, his memory, what
-  `again` and `steps` refer to, his turns of phrase and whether he has won.
+  `again`, `steps` and `retrace` refer to, this morning's steps, his turns of phrase and whether he
+  has won.
 - Once a game has a file, each reply comes after all of the game has been written to it, or else
   begins "(That couldn't be saved.)".
 - Saving and quitting change nothing in the game.
@@ -114,6 +137,8 @@ is only tested.
 ## What's only tested
 
 - Of routes that tie in all else, he takes one that puts off waiting.
+- If he can't foresee all of a `retrace`, he still sets off when a surprise would halt him first.
+- No first step but a whistle corners him, so a morning to retrace always has a step in it.
 - The village itself: the morning can be won in two ways, each of the eleven dogs can corner him,
   every rule can come up in play, and just feeding and throwing cost a biscuit or the ball.
 - What each circumstance means, and what he starts the morning with.
@@ -131,17 +156,19 @@ is only tested.
   power cut or a failing disk loses no step that was shown as saved, and that two copies can't keep
   one game.
 - Names, and the refusal of a file that's cut short or isn't a game.
+- A game that was saved before there was a `retrace` still opens.
 - A forged file that opens can be played without a crash.
 - A saved game doesn't grow with the mornings, beyond a few digits.
 
-Foresight, routes, shortcuts and the hint to wait are also compared, over random play, with a plain
-diary of his mornings that's kept apart from his memory (src/diary.tests).
+Foresight, routes, shortcuts, retracing and the hint to wait are also compared, over random play, with
+a plain diary of his mornings that's kept apart from his memory (src/diary.tests).
 
 ## The code
 
 src/village/ is the truth about the morning, as a list of rules and sights. src/memory.stet holds the
 ones that he has met, and src/planner.stet searches those alone. src/game.stet takes every step,
-whether it's typed or comes from src/shortcut.stet. src/session.stet turns a command into a reply,
+whether it's typed or comes from src/shortcut.stet, and keeps those that `retrace` needs.
+src/trail.stet checks such steps against the village. src/session.stet turns a command into a reply,
 and src/sitting.stet is one run of the program, with its saving and quitting. src/save_format.stet
 turns a session into bytes, and src/save_file.stet keeps them on the disk. saved/ records the format.
-src/proofs/ has the lemmas for the planner and for shortcuts.
+src/proofs/ has the lemmas for the planner, for shortcuts and for the steps that are kept.
