@@ -67,7 +67,12 @@ be copied with the game, and can be removed when nothing is running.
 
 ## What's proved
 
-These hold for whatever a line is read as, all the way up to `Sitting.reply`, which main calls.
+The proofs cover what a command does, once the line has been read. They reach up to `Sitting.reply`,
+which main calls for each line. Reading the line, wording the reply and starting the program are only
+tested.
+
+A *lesson* is what he remembers of a step: the action, the place, the circumstances that mattered
+and what came of it. He *foresees* a step when a lesson tells him that it will work.
 
 **Shortcuts**
 
@@ -75,10 +80,9 @@ These hold for whatever a line is read as, all the way up to `Sitting.reply`, wh
   that's there, and the circumstances that mattered then hold now. Others, such as the time or
   what's in his bag, may differ.
 - A shortcut leaves the game, memory included, just as taking its steps one by one would.
-- It halts at the first step that goes otherwise than he foresaw or shows him a new sight, and at no
-  other. That's exactly the first step that teaches him a new rule or sight, so the same thing never
-  surprises him twice. If it doesn't halt, it ends where you asked, or for `retrace`, at the last step
-  of that morning but one.
+- It halts at the first surprise, and for nothing else. A surprise is a step that doesn't go as he
+  foresaw, or a new sight. Each teaches him something, so the same thing never surprises him twice.
+- If it doesn't halt, it ends where you asked.
 - If he foresees any route to what you asked for, he sets off on the best: the one that ends
   soonest, then has the fewest feeds and throws, then has the fewest steps other than waits.
 - That goes for `get the ball` in the garden and `get the sausage` in the butcher's too. They're a
@@ -86,21 +90,20 @@ These hold for whatever a line is read as, all the way up to `Sitting.reply`, wh
 
 **Retracing**
 
-- The steps to retrace are all those, typed or skipped, of the latest morning on which he was
-  cornered other than by whistling, less the last. There are none if that morning began in an older
-  saved game, which hadn't recorded it.
-- From a fresh morning, if there are any, `retrace` takes them all and leaves him just as he stood
-  before the step that got him cornered.
-- From anywhere, he takes those steps in order, and no others. He never sets off if one couldn't be
-  done when its turn came. Otherwise he always does if he foresees them all.
-- When he doesn't set off, nothing changes. What `again` asks for never does.
+- `retrace` repeats the latest morning on which he was cornered, not counting whistles. He takes its
+  steps in order, all but the last, unless a surprise halts him. A morning can't be retraced if any
+  of it was played before the game had `retrace`.
+- From a fresh morning, it leaves him just as he stood before the step that got him cornered.
+- He never sets off if a step couldn't be done when its turn came. He always sets off if the steps
+  can all be done and he foresees them all.
+- When he doesn't set off, nothing changes.
 
 **His memory**
 
-- Of his lessons that fit a step, he goes by the one that `notes` lists first. He foresees the step
-  just when that lesson isn't a cornering or the win, the step would end by nine, and each dog that
-  he expects there has seen him do it. He expects just the change that the lesson records. A step
-  that only went wrong by running past nine counts as one that worked.
+- If several lessons fit a step, he goes by the one whose rule comes first in the village's list.
+- He foresees the step just when that lesson is of a step that worked, it would end by nine, and each
+  dog that he expects there has seen him do it. He expects it to work just as it did then. A step
+  that only went wrong by running past nine counts as one that worked. He never foresees the win.
 - A step adds to his memory the rule that decided it, the dogs in view when it began, the place that
   it took him to, the sights in view afterwards and any dog that cornered him. It adds no others.
 - He never forgets any of those.
@@ -110,29 +113,31 @@ These hold for whatever a line is read as, all the way up to `Sitting.reply`, wh
 - What an action does depends on the situation, and never on his memory.
 - Being cornered, and nothing else, starts a new morning, and it starts exactly as the first did. A
   step that would end after nine gets him cornered by Vesper.
-- A question, a line that isn't understood, an action that can't be done and a request with no route
-  all leave the game as it was. So a hint takes no time and teaches him nothing.
+- A question, a line that isn't understood and an action that can't be done change nothing.
+- A request with no route takes no time and teaches him nothing, even if he gives a hint. It does
+  become what `again` asks for.
 - A typed wait runs its full length, unless he's cornered.
-- A step, a wait or a question never changes what `again` asks for.
+- A step, a wait or a `retrace` never changes what `again` asks for.
 
 **Saving**
 
 - Whatever is written for a game reads back as just the same game: the situation, his memory, what
   `again`, `steps` and `retrace` refer to, this morning's steps, his turns of phrase and whether he
   has won.
-- Once a game has a file, each reply comes after all of the game has been written to it, or else
-  begins "(That couldn't be saved.)".
+- While a game is saving itself, each reply comes after all of the game has been written, or else
+  begins "(That couldn't be saved.)". That it starts saving itself, after `save` or on carrying on,
+  and doesn't stop, is only tested.
 - Saving and quitting change nothing in the game.
-- A file that opens is refused once any one byte of it has been changed. No bytes make the decoding
-  panic, and a game that opens has only rules and sights that are true of the village.
-- `quit` ends the program just when the game is as it was last saved (or as it began, if it never
-  was), or the warning still stands. Any other line that isn't blank cancels the warning.
+- The check on a saved game fails if any one byte has been changed, and no bytes make it crash. A
+  game that passes has only rules and sights that are true of the village. That the program then
+  refuses a file that fails is only tested.
+- `quit` ends the program just when no step is unsaved or you've just been warned. Any other line
+  that isn't blank cancels the warning. Telling whether a step is unsaved, and that you were really
+  shown the warning, are only tested.
 
-The proofs stop at the words: they say nothing of how a line is read, or of what's printed, but for
-that one line. They take `Situation.meets` as the meaning of a circumstance, and `dawn` and the
-village's lists as given. They cover the calls that return. A shortcut is proved never to meet a
-step that's unknown or refused, and the planner's search to end, but that the program never panics
-is only tested.
+The proofs take the village as it's written: its rules, its sights, how the morning starts and what
+each circumstance means. A shortcut is proved never to meet a step that's unknown or refused, and
+the search for a route is proved to end. But that the whole program never crashes is only tested.
 
 ## What's only tested
 
@@ -146,10 +151,9 @@ is only tested.
 - Reading commands. So a shortcut is only proved to end in the request as he read it, which he
   repeats when he gets there. Telling `get the ball` from `take the ball`, which is always a single
   step, is part of the reading.
-- All of the telling, including his excuses, the order of `notes`, the width of a line, and that
-  typing what `steps` prints repeats the shortcut.
-- The program ends on a win, on quitting and at the end of its input. A quit that doesn't end it
-  gives the warning.
+- All of the telling, including his excuses and the width of a line. `notes` lists first the lesson
+  that he goes by, and typing what `steps` prints repeats the shortcut.
+- The program ends on a win, on quitting and at the end of its input.
 - Every game that play can reach can be written, and is small enough to be read. After carrying on,
   each reply is word for word what it would have been.
 - All that the disk does: which file is written, that no other game is overwritten, that a kill, a
