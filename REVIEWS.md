@@ -71,3 +71,79 @@ the program, and the tests weren't run on that copy.
 - `quit` sees nothing to lose whenever he stands as he did at the last save, whatever he has learned.
 - A blank line counts as the warning, so the next `quit` loses the game without one.
 - `notes` lists his lessons in another order than the one that he goes by.
+
+## 2027-01-09, at f918622
+
+A second look at the same code, where the first didn't go. One small bug, in what a circumstance
+means. No crash, no slow reply and no wrong route.
+
+### Bug: "with Rocket about" is met when Rocket isn't there
+
+In a new game:
+
+    go to the High Street
+    give Pickle a biscuit
+    go to the green
+    wait until 8:41
+    whistle
+    get to the green with Rocket about
+    whistle
+    get to the green at 8:45 with Rocket about
+    get Rocket gone
+
+- **Right answer:** the first request ends on the green at 8:28, and the second has no route. He has
+  seen Rocket come at 8:28 and be led home at 8:40, and he knows how to wait there. "With Rocket
+  about" is the game's own phrase, which `notes` prints for the times when Rocket can corner him or
+  chase the ball. At the least, he shouldn't say that Rocket is about when the scene says otherwise.
+- **What it did:** the first ends at 8:06, on a green with no Rocket, with `So here I am, on the
+  green with Rocket about.` The second says `So here I am, on the green at 8:45 with Rocket about.`,
+  and the same reply goes on `The greyhound has been led home in a blanket`.
+- The last line, typed just under that sentence, gets `'I don't know how to end up with Rocket gone.
+  You'll have to show me.'`
+
+### More of the first review's bug
+
+Naming the place also stops `take` from being a single step. After `go to the High Street`, `wait
+until 8:20` and `go to the butcher's`, `take the sausage at the butcher's` gets `'I don't know how to
+end up with the sausage. You'll have to show me.'`, with the sausage on the counter. So it goes for
+`take the ball in the garden`, typed in the garden.
+
+### For the owner to decide
+
+1. **A `save NAME` that fails is never tried again, though README.md and NOTES.md say that it is.**
+   They say that after "(That couldn't be saved.)" the next line tries again. That's only so for the
+   name that the game already has. The program follows the saving ticket, where a failed `save`
+   changes nothing, so the two pages may be what's wrong. But a player who trusts them loses work,
+   since the notice stops just as it does when a retry has worked:
+   - In a new game, type `go to the High Street`, and then `save anna` while the folder is read-only.
+     Make it writable, and type `pat Major`, which gets no notice. End the input. Nothing was saved.
+   - In the game "anna", type `save bob` while the folder is read-only, so as to keep "anna" as it
+     stands. Make it writable, and type `whistle` and `quit`. There's no notice or warning, and no
+     bob.save, and anna.save has lost the morning that was to be kept.
+2. **A lock file that the player can't write stops all saving of that game, and nothing says why.**
+   The file is made with mode 600 and is never removed, so this is what a second user of a shared
+   folder would meet. With .anna.save.lock owned by someone else, and both anna.save and the folder
+   writable, every step gets "(That couldn't be saved.)" until the lock file is removed. The game
+   also opens while another copy is keeping it, where README.md promises a refusal.
+3. **`?` gets no reply at all.** Nor does `...` or `please`. There's no prompt, so a player who's
+   asking for help sees what looks like a hang. Such a line isn't blank, as it cancels the quit
+   warning, but neither does it get the usual 'Try "help".'
+
+### What was tried, and held
+
+- 100 games with patchy memories, and about 8,300 random requests, through the built program. Each
+  reply was compared with a separate model of the village and of his memory: whether he set off,
+  when he arrived, where he halted, which excuse he gave and the time in it, whether he hinted at a
+  wait when he should, and "never tried" against "only tried". All agreed.
+- The largest memory, with every rule but the win and the whistles, and all of their witnesses and
+  sights. That's 148,684 situations. The slowest reply took 0.9 s. `notes`, `dogs` and `map` read
+  true with it. Memories with few waits or none were no slower.
+- Steps at 8:59 and 9:00, and retracing a morning that was all waiting.
+- Folders that are read-only or can't be listed, and saves that are read-only, unreadable or hard
+  linked, with root's right to ignore file modes dropped. A lock file that's a pipe, a folder or a
+  link. Closed input, full or closed output, and output appended to the game's own save.
+- A real terminal, with Ctrl-C, Ctrl-D, half a line, an arrow key, a byte order mark and curly quotes.
+- All the cases in examples.jsonl and ticket.jsonl.
+- 6,000 saves with up to three bytes overwritten and the last checksum mended. None crashed it, but
+  all save 155 were refused, so this says little about forged games that open.
+- Not tried: a real power cut, or a real second user, for whom a changed file owner stood in.
