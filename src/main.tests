@@ -448,3 +448,88 @@ test "what a game opens with outlasts a power cut, even if its saver was killed"
     expect shown.exit_code == 0 and run_command("anna") == shown
   })
 }
+
+// Starts the game "anna", in which he has taken one step.
+fn anna_in_street() -> HostProcess {
+  game = start_command("")
+  for line in ["street", "save anna"] { _ = ask(game, line) }
+  game
+}
+
+// Moves another game onto anna.save, and returns its bytes.
+fn move_bob_onto_anna() -> List<u8> {
+  _ = replies("", ["wait 7", "save bob"])
+  bobs = read_file_bytes("bob.save") else panic("it wasn't saved")
+  remove_file("bob.save")
+  write_file("anna.save", bobs)
+  bobs
+}
+
+// Ends the input, and returns what's printed after that.
+fn last_words(process: HostProcess) -> Text {
+  start = process.stdout().size
+  process.close_input()
+  expect process.wait_for_exit(5s) == 0 and process.stderr() == ""
+  process.stdout()[start..]
+}
+
+test "a game that's moved onto this one's file is left alone, and another name works"
+    with scenarios {
+  with_game(() => {
+    game = anna_in_street()
+    bobs = move_bob_onto_anna()
+    expect ask(game, "pat major").starts_with("{not_saved}Major endures it")
+    expect ask(game, each("save", "save anna")) == "{not_saved}{taken("anna")}\n{after_patting}\n\n"
+    expect ask(game, "save carol").starts_with(saved_as("carol"))
+    expect ask(game, "quit") == goodnight
+    expect read_file_bytes("anna.save") == bobs and status_in("carol.save") == after_patting
+  })
+}
+
+test "with the lock file removed, the first copy to save keeps the game" with scenarios {
+  with_game(() => {
+    first = anna_in_street()
+    remove_file(".anna.save.lock")
+    second = start_command("anna")
+    expect not ask(second, "pat major").starts_with(not_saved)
+    for line in [each("pat major", "wait 5"), "whistle"] {
+      expect ask(first, line).starts_with(not_saved)
+      expect status_in("anna.save") == after_patting
+    }
+
+    expect not ask(second, "whistle").starts_with(not_saved)
+  })
+}
+
+test "quitting and the end of input make a missing file again" with scenarios {
+  with_game(() => {
+    game = anna_in_street()
+    remove_file("anna.save")
+    if each(true, false) {
+      expect ask(game, "quit") == goodnight
+    } else {
+      expect last_words(game) == ""
+    }
+
+    expect status_in("anna.save") == in_street
+  })
+}
+
+test "quitting warns if the file can't be made, or holds something else" with scenarios {
+  with_game(() => {
+    game = anna_in_street()
+    if each(true, false) {
+      _ = move_bob_onto_anna()
+    } else {
+      remove_file("anna.save")
+      set_disk_fault(:full)
+    }
+
+    before = read_file_bytes("anna.save")
+    expect ask(game, "quit") == "{not_saved}{warning}{in_street}\n\n"
+    expect ask(game, "look").starts_with(not_saved)
+    expect ask(game, "quit") == "{not_saved}{warning}{in_street}\n\n"
+    expect ask(game, "quit") == not_saved + goodnight
+    expect read_file_bytes("anna.save") == before
+  })
+}
