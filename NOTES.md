@@ -25,12 +25,13 @@
     word what it would have been.
 11. However the program is stopped, the saved game still opens, with every step that I was shown,
     unless I was told that it couldn't be saved.
-12. Saving never overwrites a file that isn't where this game is being kept.
+12. Saving never overwrites a game, or anything else, that this copy didn't open or write.
 13. No file, however it was made, crashes the program.
 14. Neither a reply nor starting up gets slower just because a game has gone on for many mornings.
 15. From a fresh morning, "retrace" leaves him just as he stood before the step that got him
     cornered: the same place, minute, bag, gates and dogs.
 16. When he doesn't set off on a "retrace", no time passes and nothing changes.
+17. "Quit" never loses a step without warning me.
 
 ## Other rules
 
@@ -51,11 +52,21 @@
 - A win that couldn't be saved says so and still ends the program, so the game reopens wherever it
   was last saved.
 - A reply says "(That couldn't be saved.)" at most once.
-- "Quit" warns only of steps. A request that went nowhere is saved, since "again" repeats it, but
-  isn't worth a warning. Any line with more than spaces in it makes the warning come again.
+- "Quit" warns only of unsaved steps, and of a file that can't be made or read or holds something
+  else, even if the game has no steps yet. A request that went nowhere is saved, since "again"
+  repeats it, but isn't worth a warning. Any line with more than spaces in it makes the warning come
+  again.
+- The file is only looked at by a save, by "quit" and at the end of input. Once it has been found
+  wanting, every line tries to save, until one can.
+- A file is this copy's own only if it has just the bytes that this copy last left there. An earlier
+  backup of the same game counts as something else.
+- The end of input says "(That couldn't be saved.)" if it's the first to find that the file can't be
+  made or read or holds something else. It doesn't retry a failed save if the file is as it was left.
 - Opening a game whose file is a folder, a pipe or the like is refused as "damaged".
 - Keeping the game "anna" leaves an empty, hidden file, .anna.save.lock. The name is taken for as
   long as a copy is keeping it, even if anna.save is removed. The next save then makes that again.
+  If the lock file is removed, a second copy can open the game, and the first to save a change keeps
+  it. The other can only save under a new name.
 - A game whose file is a symbolic link is never saved through it, and only opens if it leads to
   another game in the same folder.
 - A game whose folder can't be written still opens. If another copy gets to save it first, this one

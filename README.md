@@ -56,9 +56,16 @@ up to 20 letters, digits or hyphens, and starts with a letter. To carry on anoth
 
     tmp/main anna
 
-Saving never overwrites another game, and saving under a new name leaves the old file as it stands.
-If a reply begins "(That couldn't be saved.)", play goes on and the next line tries again. If a step
-isn't saved, `quit` has to be typed twice running. The end of input never asks.
+If a reply begins "(That couldn't be saved.)", play goes on and the next line tries again. Saving
+under a new name leaves the old file as it stands.
+
+Saving never overwrites a game that this copy didn't open or write. If anything else turns up in
+anna.save while you play, it's left alone and saves fail, so save under another name. There's one
+limit: a change to the file at the very instant of saving may be missed, and overwritten.
+
+`quit` and the end of input make a missing file again. If a step isn't saved, or the file can't be
+made or holds something else, `quit` warns you, and has to be typed twice running. The end of input
+never asks.
 
 The program refuses to start, and exits with 2, if the name is bad or the game is missing,
 unreadable, damaged or in use by another running copy. A game that has been won just shows its

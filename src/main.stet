@@ -45,7 +45,11 @@ fn play(take sitting: Sitting) -> u8 {
   print(sitting.opening())
   while not sitting.is_over() {
     next = input.read_line() catch e { return io.report(2, "eleven-dogs: {e}") }
-    line = next else break
+    line = next else {
+      print(sitting.end_of_input())
+      break
+    }
+
     print(sitting.reply(line.utf8_lossy()))
   }
 

@@ -534,6 +534,64 @@ test "quitting warns if the file can't be made, or holds something else" with sc
   })
 }
 
+test "the end of input owns up to a lost file, unless he has been told already" with scenarios {
+  with_game(() => {
+    game = anna_in_street()
+    if each(true, false) { _ = move_bob_onto_anna() } else { remove_file("anna.save") }
+    set_disk_fault(:full, optional: true)
+    is_told = each(true, false)
+    if is_told { _ = ask(game, "wait") }
+    expect last_words(game) == if is_told { "" } else { "{not_saved}\n" }
+  })
+}
+
+test "a file that's put back is saved to again" with scenarios {
+  with_game(() => {
+    game = anna_in_street()
+    annas = read_file_bytes("anna.save") else panic("it wasn't saved")
+    _ = move_bob_onto_anna()
+    expect ask(game, "pat major").starts_with(not_saved)
+    write_file("anna.save", annas)
+    expect ask(game, "quit") == goodnight and status_in("anna.save") == after_patting
+  })
+}
+
+test "what a failed save leaves behind is never taken for somebody else's game" with scenarios {
+  set_time_limit(120s)
+  with_game(() => {
+    game = anna_in_street()
+
+    // One call fails, and then one of the next few, which may be undoing it or looking at the file.
+    (first, second) = (each(0..40), each(0..8))
+    main_host().edit_disk(disk => disk.failing_calls.extend([first, second]))
+    for line in ["pat major", "wait"] { _ = ask(game, line) }
+    main_host().edit_disk(disk => disk.failing_calls.clear())
+    expect ask(game, "quit") == goodnight
+    expect status_in("anna.save") == "[Morning 1, 8:04, the High Street, 3 biscuits]"
+  })
+}
+
+test "of two copies that save at once with no lock file, just one does" with scenarios {
+  set_time_limit(120s)
+  with_game(() => {
+    first = anna_in_street()
+    remove_file(".anna.save.lock")
+    second = start_command("anna")
+    _ = ask(second, "look")
+    operation = each(1..=40)
+    (patting, waiting) = sim.pause_at_file_operation(
+      operation,
+      1s,
+      () => ask(first, "pat major"),
+      _ => ask(second, "wait 5"),
+    )
+
+    if operation == 40 { expect waiting is none }  // So no operation was left out.
+    saved = statuses(patting + (waiting else "")).filter(((_, is_told)) => not is_told)
+    expect saved.size == 1 and status_in("anna.save") == saved[0].0
+  })
+}
+
 // A running copy of "anna", as the player sees it. `own` is the file as it last opened or saved it.
 data Player { process: HostProcess, own: List<u8>?, status: Text, is_warned: Bool = false }
 

@@ -1,4 +1,5 @@
 // Keeps a game in a file in the current folder.
+import file_changes { Snapshot }
 import io
 import ./save_format
 import ./session { Session }
@@ -29,8 +30,17 @@ pub type SaveFile {
   // What was last saved.
   pub readonly session: Session,
 
+  // The bytes that this copy opened, or last wrote.
+  contents: List<u8>,
+
+  // What a failed save may have left in their place, until the file can be looked at.
+  attempt: List<u8>? = none,
+
   // The disk may have something else, as after a save that failed.
   is_in_doubt: Bool = false,
+
+  // Since the last save, the file has been found missing, unreadable or holding something else.
+  pub readonly is_lost: Bool = false,
 
   // This keeps other copies out. It's none if it couldn't be made, as in a read-only folder.
   lock: io.Lock?,
@@ -56,33 +66,34 @@ pub fn SaveFile.create(name: Name, session: Session) -> SaveFile {
 
   io.save_new(path, contents) catch e {
     if e.reason == :exists { fail NotSaved.taken }
-    take_back(name, session, () => io.remove(path))
+    take_back(name, contents, () => io.remove(path))
     fail NotSaved.failed
   }
 
-  SaveFile { name, session, lock }
+  SaveFile { name, session, contents, lock }
 }
 
 pub type NotOpened = missing | damaged | in_use | unreadable(io.Error)
 
 pub fn SaveFile.open(name: Name) -> SaveFile {
   // A refusal leaves no lock file. Until there's a lock, though, another copy may change the game.
-  _ = read(name)
+  _ = session_in(read(name))
   lock = some(lock_game(name)) catch e {
     if e.reason == :busy { fail NotOpened.in_use }
     none
   }
 
-  session = read(name)
+  contents = read(name)
+  session = session_in(contents)
 
   // A copy that was killed as it saved may have left a file that wouldn't outlast a power cut.
   var is_in_doubt = false
   io.sync_parent(path_of(name)) catch _ { is_in_doubt = true }
-  SaveFile { name, session, is_in_doubt, lock }
+  SaveFile { name, session, contents, is_in_doubt, lock }
 }
 
-fn read(name: Name) -> Session {
-  contents = {
+fn read(name: Name) -> List<u8> {
+  {
     file = io.open(path_of(name))
 
     // Reading a pipe could take for ever.
@@ -95,49 +106,81 @@ fn read(name: Name) -> Session {
       else => NotOpened.unreadable(e)
     }
   }
+}
 
+fn session_in(contents: [u8]) -> Session {
   save_format.decode(contents) else fail NotOpened.damaged
 }
 
-pub fn SaveFile.holds(self, session: Session) -> Bool { not @is_in_doubt and @session == session }
+pub fn SaveFile.holds(self, session: Session) -> Bool {
+  not @is_in_doubt and not @is_lost and @session == session
+}
+
+// Finds out whether the file has been lost.
+pub fn SaveFile.check(edit self) {
+  _ = @look() catch _ { none }
+}
+
+// Returns this copy's own bytes, or none if the file is missing. Fails for anything else.
+fn SaveFile.look(edit self) -> List<u8>? {
+  found = read(@name) catch problem {
+    @is_lost = true
+    match problem {
+      :missing => return none
+      :damaged => fail NotSaved.taken
+      :in_use | :unreadable(_) => fail NotSaved.failed
+    }
+  }
+
+  if @attempt.take() == found { @contents = found }
+  if found != @contents {
+    @is_lost = true
+    fail NotSaved.taken
+  }
+
+  found
+}
 
 pub fn SaveFile.update(edit self, session: Session) {
   // A game only counts as saved once bytes that read back as it have been written.
   claim @session == if succeeds { session } else { old @session }
   claim if succeeds {
-    last io.save(_, data, _) returned _ and save_format.decode(data) == session
+    last Snapshot.replace_if_unchanged(_, _, data, _) returned _
+      and save_format.decode(data) == session
   }
 
   if session != @session { @is_in_doubt = true }
+  found = @look()
+  contents = save_format.encode(session) else fail NotSaved.failed
   if @lock is none {
-    @lock_late() catch _ { fail NotSaved.failed }
+    @lock = lock_game(@name) catch _ { fail NotSaved.failed }
   }
 
-  write(@name, session) catch _ {
-    take_back(@name, session, () => write(@name, @session))
+  write(@name, found, contents) catch e {
+    // If the file has changed to these very bytes, it was another copy that wrote them.
+    if e.reason != :changed {
+      @attempt = contents
+      take_back(@name, contents, () => write(@name, contents, @contents))
+    }
+
+    _ = @look()
     fail NotSaved.failed
   }
 
-  @session = session
-  @is_in_doubt = false
+  (@session, @contents, @attempt) = (session, contents, none)
+  (@is_in_doubt, @is_lost) = (false, false)
 }
 
-fn write(name: Name, session: Session) {
-  io.save(path_of(name), save_format.encode(session) else fail NotSaved.failed)
+// Copies of this program take turns at this, even if their lock file has been removed.
+fn write(name: Name, take found: List<u8>?, contents: [u8]) {
+  Snapshot { bytes: found }.replace_if_unchanged(path_of(name), contents)
 }
 
 // A save can fail after the file has been replaced, when the folder is synced. If the disk won't
 // let that be undone either, the file has the newer game, and is still whole.
-fn take_back<E>(name: Name, failed: Session, undo: fn() fails E) {
+fn take_back<E>(name: Name, failed: [u8], undo: fn() fails E) {
   is_replaced = (read(name) == failed) catch _ { false }
   if is_replaced {
     undo() catch _ {}
   }
-}
-
-// Nothing has kept other copies out so far, and what one has saved mustn't be overwritten.
-fn SaveFile.lock_late(edit self) {
-  lock = lock_game(@name)
-  if read(@name) != @session { fail NotSaved.taken }
-  @lock = lock
 }

@@ -43,10 +43,10 @@ pub fn Sitting.reply(edit self, line: Str) -> Page {
   // isn't.
   claim result.lines.is_empty() or @is_saved_or_says_so(result)
 
-  // Only a quit ends the sitting, and it does unless it would lose a step with no warning.
+  // Only a quit ends the sitting, and it does unless it would lose something with no warning.
   claim if (old @session).read(line) returns order {
     @has_quit
-      == (old @has_quit or (order == :quit and (old @is_warned or not @has_unsaved_steps())))
+      == (old @has_quit or (order == :quit and (old @is_warned or not @has_something_to_lose())))
   }
 
   // A warning comes from a quit, and only lasts over blank lines.
@@ -94,15 +94,12 @@ fn Sitting.save(edit self, typed: Text?) -> Page {
   name = save_file.name_from(typed else @file?.name else "norris")
     else return @after_saving(@with_status(save_file.name_rule))
   if edit @file is some(file) and file.name == name {
-    file.update(@session) catch _ { return owning_up(@with_status("")) }
+    file.update(@session) catch problem {
+      return owning_up(@with_status(if problem == :taken { name_is_taken(name) } else { "" }))
+    }
   } else {
     @file = SaveFile.create(name, @session) catch problem {
-      if problem == :taken {
-        return @after_saving(
-          @with_status("There's already a game called \"{name}\". Try another name.")
-        )
-      }
-
+      if problem == :taken { return @after_saving(@with_status(name_is_taken(name))) }
       _ = @catch_up()
       return owning_up(@with_status(""))
     }
@@ -114,12 +111,17 @@ fn Sitting.save(edit self, typed: Text?) -> Page {
     """)
 }
 
+fn name_is_taken(name: Str) -> Text {
+  "There's already a game called \"{name}\". Try another name."
+}
+
 fn Sitting.quit(edit self, was_warned: Bool) -> Page {
   claim @is_saved_or_says_so(result) and @session == old @session
-  claim @has_quit == (old @has_quit or was_warned or not @has_unsaved_steps())
+  claim @has_quit == (old @has_quit or was_warned or not @has_something_to_lose())
 
+  if edit @file is some(file) { file.check() }
   is_saved = @catch_up()
-  reply = if was_warned or not @has_unsaved_steps() {
+  reply = if was_warned or not @has_something_to_lose() {
     @has_quit = true
     Page.of("Norris goes back to bed. It will still be Tuesday.")
   } else {
@@ -130,9 +132,17 @@ fn Sitting.quit(edit self, was_warned: Bool) -> Page {
   if is_saved { reply } else { owning_up(reply) }
 }
 
+// Makes a missing file again. It's too late to ask anything, but a loss that's news is owned up to.
+pub fn Sitting.end_of_input(edit self) -> Page {
+  edit file = @file else return Page.new()
+  is_news = not file.is_lost
+  file.check()
+  if file.is_lost and not @catch_up() and is_news { Page.of(not_saved) } else { Page.new() }
+}
+
 // Every step changes the game, if only by his count of how often he has taken it.
-fn Sitting.has_unsaved_steps(self) -> Bool {
-  @session.game != (@file?.session.game else Game.new())
+fn Sitting.has_something_to_lose(self) -> Bool {
+  @file?.is_lost == true or @session.game != (@file?.session.game else Game.new())
 }
 
 fn Sitting.with_status(self, answer: Str) -> Page {

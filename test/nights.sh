@@ -58,6 +58,36 @@ kill -9 $keeper
 "$PROGRAM" norris < /dev/null > out
 grep -q 'Morning 2, 8:00' out
 
+# Starts the game "carol", runs a command once it's saved, and then types these lines.
+meddle() {
+  rm -rf carol.save
+  : > shown
+  {
+    printf 'wait\nsave carol\n'
+    for _ in $(seq 300); do
+      if grep -q 'Saved as' shown; then break; fi
+      sleep 0.1
+    done
+    sh -c "$1"
+    echo "$2" | tr ';' '\n'
+  } | "$PROGRAM" > shown
+}
+
+# A missing file is made again, and whatever takes its place is left alone.
+for last in quit look; do
+  meddle 'rm carol.save' $last
+  "$PROGRAM" carol < /dev/null | grep -q 'Morning 1, 8:01'
+done
+cp norris.save kept
+for thing in 'cp norris.save' 'ln -s norris.save' mkdir mkfifo; do
+  meddle "rm carol.save; $thing carol.save" 'wait;save;quit'
+  test "$(grep -c "couldn't be saved" shown)" = 3
+  grep -q 'already a game called "carol"' shown
+  grep -q "This game isn't saved" shown
+  cmp kept norris.save
+  test ! -f carol.save || cmp kept carol.save
+done
+
 # Very many mornings add only a few digits to the file.
 many() { awk -v n="$1" 'BEGIN { for (i = 0; i < n; i++) print "whistle" }'; }
 { many 1; echo save short; } | "$PROGRAM" > out
