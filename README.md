@@ -134,13 +134,16 @@ and what came of it. He *foresees* a step when a lesson tells him that it will w
 - While a game is saving itself, each reply comes after all of the game has been written, or else
   begins "(That couldn't be saved.)". That it starts saving itself, after `save` or on carrying on,
   and doesn't stop, is only tested.
+- Once a game has its file, a save only writes on condition that the file is missing, or has bytes
+  that this copy has on record as its own. Keeping that record is only tested.
 - Saving and quitting change nothing in the game.
 - The check on a saved game fails if any one byte has been changed, and no bytes make it crash. A
   game that passes has only rules and sights that are true of the village. That the program then
   refuses a file that fails is only tested.
-- `quit` ends the program just when no step is unsaved or you've just been warned. Any other line
-  that isn't blank cancels the warning. Telling whether a step is unsaved, and that you were really
-  shown the warning, are only tested.
+- `quit` ends the program just when there's nothing to lose or you've just been warned. Any other
+  line that isn't blank cancels the warning. It only ends it unwarned if every step has been saved
+  and the file, if there is one, has been checked and isn't marked as lost. That the mark is only
+  cleared by a save, and that you were really shown the warning, are only tested.
 
 The proofs take the village as it's written: its rules, its sights, how the morning starts and what
 each circumstance means. A shortcut is proved never to meet a step that's unknown or refused, and
@@ -164,8 +167,8 @@ the search for a route is proved to end. But that the whole program never crashe
 - Every game that play can reach can be written, and is small enough to be read. After carrying on,
   each reply is word for word what it would have been.
 - All that the disk does: which file is written, that no other game is overwritten, that a kill, a
-  power cut or a failing disk loses no step that was shown as saved, and that two copies can't keep
-  one game.
+  power cut or a failing disk loses no step that was shown as saved, that two copies can't keep one
+  game, and that `quit` and the end of input make a missing file again.
 - Names, and the refusal of a file that's cut short or isn't a game.
 - A game that was saved before there was a `retrace` still opens.
 - A forged file that opens can be played without a crash.

@@ -118,6 +118,8 @@ pub fn SaveFile.holds(self, session: Session) -> Bool {
 
 // Finds out whether the file has been lost.
 pub fn SaveFile.check(edit self) {
+  claim @is_lost or (last read returned found and found == @contents)
+
   _ = @look() catch _ { none }
 }
 
@@ -147,6 +149,15 @@ pub fn SaveFile.update(edit self, session: Session) {
   claim if succeeds {
     last Snapshot.replace_if_unchanged(_, _, data, _) returned _
       and save_format.decode(data) == session
+  }
+
+  // It only writes on condition that the file is missing, or has this copy's own bytes.
+  claim never uses files except [files.read, lock_game, Snapshot.replace_if_unchanged]
+  claim before Snapshot.replace_if_unchanged(expected, _, _, _) {
+    expected.bytes is not some(found)
+      or found == old @contents
+      or found == old @attempt
+      or found == save_format.encode(session)
   }
 
   if session != @session { @is_in_doubt = true }

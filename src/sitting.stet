@@ -119,6 +119,15 @@ fn Sitting.quit(edit self, was_warned: Bool) -> Page {
   claim @is_saved_or_says_so(result) and @session == old @session
   claim @has_quit == (old @has_quit or was_warned or not @has_something_to_lose())
 
+  // If he leaves unwarned, the file has just been checked, and isn't lost or short of a step.
+  claim if @has_quit and not (old @has_quit or was_warned) {
+    match @file {
+      some(file) =>
+        SaveFile.check called and not file.is_lost and file.session.game == @session.game
+      none => @session.game == Game.new()
+    }
+  }
+
   if edit @file is some(file) { file.check() }
   is_saved = @catch_up()
   reply = if was_warned or not @has_something_to_lose() {
