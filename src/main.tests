@@ -657,3 +657,16 @@ test "whatever happens to the file, nobody else's is overwritten and no quit is 
     }
   })
 }
+
+test "a save under a new name that fails says that nothing has changed" with scenarios {
+  with_game(() => {
+    game = anna_in_street()
+    set_disk_fault(:full)
+    expect ask(game, "save Bob") == """
+      (That couldn't be saved.)
+      Nothing has changed. Type "save bob" to try again.
+      This game is still called "anna".
+      {in_street}\n\n
+      """
+  })
+}
