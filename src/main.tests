@@ -670,3 +670,35 @@ test "a save under a new name that fails says that nothing has changed" with sce
       """
   })
 }
+
+test "any save that fails either mends itself, or says how things stand and what to type"
+    with scenarios {
+  set_time_limit(120s)
+  with_game(() => {
+    game = start_command("")
+    called: Text? = each(none, "anna", "norris")
+    if called is some(name) { _ = ask(game, "save {name}") }
+    typed: Text? = each(none, "anna", "abcdefghijklmnopqrst")
+    wanted = typed else called else "norris"
+    passing = each(0..10)
+    main_host().edit_disk(disk => disk.failing_changes.push(passing))
+    reply = ask(game, "save {typed else ""}")
+    main_host().edit_disk(disk => disk.failing_changes.clear())
+
+    // The next step shows where the game is really being kept.
+    expect not ask(game, "street").contains(not_saved)
+    if status_in("{wanted}.save") == in_street {
+      expect not reply.contains("Nothing has changed") and not reply.contains("still called")
+      return
+    }
+
+    var told = "{not_saved}Nothing has changed. Type \"save {wanted}\" to try again.\n"
+    if called is some(name) {
+      expect status_in("{name}.save") == in_street
+      told.add("This game is still called \"{name}\".\n")
+    }
+
+    expect reply == "{told}{at_dawn}\n\n" and read_file_bytes("{wanted}.save") is none
+    expect ask(game, "save {wanted}").starts_with("Saved as \"{wanted}\"")
+  })
+}
