@@ -44,9 +44,11 @@
   nine. Handing it over takes no time.
 - All that follows "save" is the name, so "save my game" and "save anna." are refused, and "save
   please" makes a game called "please".
-- A failed save is tried again by any line, even one that isn't understood. A blank line tries too,
-  but still gets no reply. "Quit" tries before it decides whether to warn. "Save" under a new name
-  doesn't, if that works.
+- Whatever couldn't be saved under the game's own name is tried again by any line, even one that
+  isn't understood. A blank line tries too, but still gets no reply. "Quit" tries before it decides
+  whether to warn. "Save" under a new name doesn't, if that works.
+- A first save that fails, or one under a new name, is only tried again if I type it again. The game
+  keeps the name that it had, if any, and goes on saving itself there.
 - A save that fails at its very last stage is undone. If the disk refuses that too, the file keeps
   the newer game, whole, though I was told that it couldn't be saved.
 - A win that couldn't be saved says so and still ends the program, so the game reopens wherever it

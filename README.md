@@ -56,8 +56,10 @@ up to 20 letters, digits or hyphens, and starts with a letter. To carry on anoth
 
     tmp/main anna
 
-If a reply begins "(That couldn't be saved.)", play goes on and the next line tries again. Saving
-under a new name leaves the old file as it stands.
+If a reply begins "(That couldn't be saved.)", play goes on, and the next line tries again under the
+name that the game already has. A first save, or one under a new name, isn't tried again if it fails.
+It changes nothing, and the reply says so and tells you what to type. One that works leaves the old
+file as it stands.
 
 Saving never overwrites a game that this copy didn't open or write. If anything else turns up in
 anna.save while you play, it's left alone and saves fail, so save under another name. There's one

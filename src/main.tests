@@ -83,6 +83,12 @@ const bad_name = """
 
 fn saved_as(name: Str) -> Text { "Saved as \"{name}\", and it will save itself from now on." }
 
+fn unchanged(name: Str) -> Text {
+  "{not_saved}Nothing has changed. Type \"save {name}\" to try again.\n"
+}
+
+const still_anna = "This game is still called \"anna\".\n"
+
 fn taken(name: Str) -> Text {
   "There's already a game called \"{name}\". Try another name."
 }
@@ -144,7 +150,7 @@ test "a game that couldn't be given a name isn't saved from then on" with scenar
   with_game(() => {
     game = start_command("")
     set_disk_fault(each(:full, :error))
-    expect ask(game, "save anna") == "{not_saved}{at_dawn}\n\n"
+    expect ask(game, "save anna") == "{unchanged("anna")}{at_dawn}\n\n"
     set_disk_fault(:ok)
     _ = ask(game, "street")
     expect read_file("anna.save") is none
@@ -160,7 +166,8 @@ test "every reply owns up, once, until a line does get saved" with scenarios {
     expect ask(game, "street").starts_with("{not_saved}THE HIGH STREET\n")
     expect ask(game, "dance").starts_with("{not_saved}Norris can make nothing")
     expect ask(game, "\nsave 9") == "{not_saved}{bad_name}\n{in_street}\n\n"
-    for line in ["save", "save bob"] { expect ask(game, line) == "{not_saved}{in_street}\n\n" }
+    expect ask(game, "save") == "{not_saved}{in_street}\n\n"
+    expect ask(game, "save bob") == "{unchanged("bob")}{still_anna}{in_street}\n\n"
     expect status_in("anna.save") == at_dawn
 
     set_disk_fault(:ok)
@@ -175,7 +182,12 @@ test "a \"save\" that fails with nothing new to save changes no later reply" wit
     _ = ask(game, "save anna")
     look = ask(game, "look")
     set_disk_fault(:full)
-    expect ask(game, each("save", "save bob")) == "{not_saved}{at_dawn}\n\n"
+    if each(true, false) {
+      expect ask(game, "save") == "{not_saved}{at_dawn}\n\n"
+    } else {
+      expect ask(game, "save bob") == "{unchanged("bob")}{still_anna}{at_dawn}\n\n"
+    }
+
     expect ask(game, "look") == look
   })
 }
@@ -692,7 +704,7 @@ test "any save that fails either mends itself, or says how things stand and what
       return
     }
 
-    var told = "{not_saved}Nothing has changed. Type \"save {wanted}\" to try again.\n"
+    var told = unchanged(wanted)
     if called is some(name) {
       expect status_in("{name}.save") == in_street
       told.add("This game is still called \"{name}\".\n")

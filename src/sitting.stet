@@ -101,7 +101,7 @@ fn Sitting.save(edit self, typed: Text?) -> Page {
     @file = SaveFile.create(name, @session) catch problem {
       if problem == :taken { return @after_saving(@with_status(name_is_taken(name))) }
       _ = @catch_up()
-      return owning_up(@with_status(""))
+      return owning_up(@nothing_has_changed(name))
     }
   }
 
@@ -109,6 +109,14 @@ fn Sitting.save(edit self, typed: Text?) -> Page {
     Saved as "{name}", and it will save itself from now on. To carry on another day, give that name
     when you start the program.
     """)
+}
+
+// No later line tries this name again, so he has to be told.
+fn Sitting.nothing_has_changed(self, name: Str) -> Page {
+  var page = Page.of("Nothing has changed. Type \"save {name}\" to try again.")
+  if @file is some(file) { page.say("This game is still called \"{file.name}\".") }
+  page.say(narration.status(@session.game))
+  page
 }
 
 fn name_is_taken(name: Str) -> Text {
