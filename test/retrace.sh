@@ -27,6 +27,9 @@ again;"
   play "go to the High Street;pat Major;go to the green;retrace;give Pickle a biscuit;
 go to the green;go to the alley;retrace;steps;"
   play "wait 70;retrace;steps;"
+  play "go to the street;wait 15;go to the green;wait 5;retrace;again;steps;"
+  play "go to the High Street;give Pickle a biscuit;go to the green;whistle;get to the green;
+whistle;go to the High Street;wait until 8:18;go to the green;wait 3;retrace;again;"
 } > printed
 diff "$expected" printed
 

@@ -482,3 +482,163 @@ His last shortcut was the same as typing:
   wait 60
 [Morning 2, 9:00, the post office, 3 biscuits]
 
+===
+
+THE HIGH STREET
+A war memorial, a telephone box and Hogg's the butcher's. The curtains twitch.
+Pickle the terrier is under a bench on the way to the green, simmering. Major,
+the Colonel's Alsatian, is on sentry duty on the butcher's mat.
+He can head for the post office, the butcher's or the green.
+[Morning 1, 8:02, the High Street, 3 biscuits]
+
+Norris waits.
+[Morning 1, 8:17, the High Street, 3 biscuits]
+
+Pickle comes out from under the bench like a cork and runs him up the war
+memorial. From the top, Norris can see that the dog isn't looking at his
+ankles at all. He is looking at the biscuit pocket.
+
+*** Cornered by Pickle the terrier (1 of the 11 dogs so far) ***
+
+The light goes odd. It is eight o'clock on Tuesday, and he has three biscuits.
+Nobody else has noticed, but Norris remembers everything. (To skip what he has
+done before, name a situation: "get to the High Street".)
+
+THE POST OFFICE
+The sorting room smells of string. The calendar says Tuesday.
+He can head for the High Street.
+[Morning 2, 8:00, the post office, 3 biscuits]
+
+Norris waits.
+[Morning 2, 8:05, the post office, 3 biscuits]
+
+Norris sighs, and falls back on morning 1.
+
+'I trudged to the High Street, and stood about until 8:20. Same as ever.
+Only... hang on.'
+
+The butcher's mat is empty. From upstairs comes the sound of a five-minute
+breakfast.
+He can head for the post office, the butcher's or the green.
+
+(That was new, so he has stopped retracing.)
+[Morning 2, 8:20, the High Street, 3 biscuits]
+
+He hasn't been asked to get anywhere yet.
+[Morning 2, 8:20, the High Street, 3 biscuits]
+
+His last shortcut was the same as typing:
+  go to the High Street
+  wait 13
+[Morning 2, 8:20, the High Street, 3 biscuits]
+
+===
+
+THE HIGH STREET
+A war memorial, a telephone box and Hogg's the butcher's. The curtains twitch.
+Pickle the terrier is under a bench on the way to the green, simmering. Major,
+the Colonel's Alsatian, is on sentry duty on the butcher's mat.
+He can head for the post office, the butcher's or the green.
+[Morning 1, 8:02, the High Street, 3 biscuits]
+
+Pickle inspects the biscuit on both sides, like a customs officer, and waves
+him on.
+[Morning 1, 8:03, the High Street, 2 biscuits]
+
+THE GREEN
+A bandstand, a duck pond and Rose Cottage. Mill Lane starts on the far side.
+Bishop the bloodhound is asleep by the alley. Only his nose is on duty. The
+garden gate is shut.
+He can head for the High Street, the alley, the garden or Mill Lane.
+[Morning 1, 8:06, the green, 2 biscuits]
+
+Norris puts down the bag, puts two fingers in his mouth and gets it over with.
+Pickle can hear a whistle anywhere in the parish, and regards it as cancelling
+all agreements.
+
+*** Cornered by Pickle the terrier (1 of the 11 dogs so far) ***
+
+The light goes odd. It is eight o'clock on Tuesday, and he has three biscuits.
+Nobody else has noticed, but Norris remembers everything. (To skip what he has
+done before, name a situation: "get to the High Street".)
+
+THE POST OFFICE
+The sorting room smells of string. The calendar says Tuesday.
+He can head for the High Street.
+[Morning 2, 8:00, the post office, 3 biscuits]
+
+Norris sighs, and falls back on morning 1.
+
+'I trudged to the High Street, paid Pickle his toll, and plodded to the green.
+So here I am, on the green. I used to like dogs.'
+
+THE GREEN
+A bandstand, a duck pond and Rose Cottage. Mill Lane starts on the far side.
+Bishop the bloodhound is asleep by the alley. Only his nose is on duty. The
+garden gate is shut.
+He can head for the High Street, the alley, the garden or Mill Lane.
+[Morning 2, 8:06, the green, 2 biscuits]
+
+Norris puts down the bag, puts two fingers in his mouth and gets it over with.
+Pickle can hear a whistle anywhere in the parish, and regards it as cancelling
+all agreements.
+
+*** Cornered by Pickle the terrier (1 of the 11 dogs so far) ***
+
+Eight o'clock. Tuesday. Three biscuits. He is beginning to see a pattern.
+
+THE POST OFFICE
+The sorting room smells of string. The calendar says Tuesday.
+He can head for the High Street.
+[Morning 3, 8:00, the post office, 3 biscuits]
+
+THE HIGH STREET
+A war memorial, a telephone box and Hogg's the butcher's. The curtains twitch.
+Pickle the terrier is under a bench on the way to the green, simmering. Major,
+the Colonel's Alsatian, is on sentry duty on the butcher's mat.
+He can head for the post office, the butcher's or the green.
+[Morning 3, 8:02, the High Street, 3 biscuits]
+
+Norris waits.
+[Morning 3, 8:18, the High Street, 3 biscuits]
+
+Pickle comes out from under the bench like a cork and runs him up the war
+memorial. From the top, Norris can see that the dog isn't looking at his
+ankles at all. He is looking at the biscuit pocket.
+
+*** Cornered by Pickle the terrier (1 of the 11 dogs so far) ***
+
+Eight o'clock. His trousers are whole again, which is something.
+
+THE POST OFFICE
+The sorting room smells of string. The calendar says Tuesday.
+He can head for the High Street.
+[Morning 4, 8:00, the post office, 3 biscuits]
+
+Norris waits.
+[Morning 4, 8:03, the post office, 3 biscuits]
+
+Norris shuts his eyes, and splices mornings 1 and 3.
+
+'I trudged to the High Street, and stood about until 8:20. Same as ever.
+Only... hang on.'
+
+The butcher's mat is empty. From upstairs comes the sound of a five-minute
+breakfast.
+He can head for the post office, the butcher's or the green.
+
+(That was new, so he has stopped retracing.)
+[Morning 4, 8:20, the High Street, 3 biscuits]
+
+Norris hitches up the bag, and falls back on morning 1.
+
+'I paid Pickle his toll (that's 3 times now), and trudged to the green. So
+here I am, on the green. No, don't thank me. Nobody does.'
+
+THE GREEN
+A bandstand, a duck pond and Rose Cottage. Mill Lane starts on the far side.
+Bishop the bloodhound is asleep by the alley. Only his nose is on duty. The
+garden gate is shut.
+He can head for the High Street, the alley, the garden or Mill Lane.
+[Morning 4, 8:24, the green, 2 biscuits]
+
