@@ -181,6 +181,35 @@ test "a surprise halts \"retrace\", even on the way to a step that he couldn't f
   expect session.type("whistle; wait 10; retrace").starts_with(not_from_here)
 }
 
+test "a reply only advises \"again\" if that would ask for the same thing" (seed: u32) {
+  set_time_limit(120s)
+  var rng = random.new(seed), session = Session.new()
+  _ = session.type(each(to_tiny, to_major, "street; wait 15; green"))
+  for _ in 0..8 {
+    for _ in 0..rng.below(4) {
+      _ = session.type(random_action(session.game, edit rng).command())
+    }
+
+    _ = session.type("wait {rng.below(12)}")
+    goal = if rng.below(2) == 0 { some(random_goal(edit rng)) } else { none }
+    was = copy session.game.memory
+    reply = session.type(if goal is some(parts) { "get {describe(parts)}" } else { "retrace" })
+    if reply.contains("\"again\"") { expect goal is not none and session.last_goal == goal }
+
+    // Either way, he's told of a halt just when there has been a surprise.
+    now = session.game.memory
+    note = if goal is none {
+      "(That was new, so he has stopped retracing.) [Morning"
+    } else {
+      "(That was new, so the shortcut has stopped. \"again\" asks for it afresh.) [Morning"
+    }
+
+    expect reply.contains(note)
+      == (now.lessons.size + now.sights.size > was.lessons.size + was.sights.size)
+    if rng.below(2) == 0 { _ = session.type("whistle") }
+  }
+}
+
 table Impossible | request: Str                          | excuse: Str {
   never_been     | "get to the farm with the ball"       | "to end up in the farmyard, or with the ball."
   too_late       | "get to the church by 8:20"           | "From a fresh morning I could do it by 8:19."
