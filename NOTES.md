@@ -2,11 +2,7 @@
 
 ## Open questions about the spec
 
-- **Should "retrace" try a step that he hasn't experienced, or one that he knows will corner him?**
-  Started late, it can come to one, such as the butcher's door after Major's breakfast. The ticket
-  has him take every step, but rules 1 and 3 outrank it, so he says "Not from here" and stays put.
-- **What should he say when a surprise halts "retrace"?** It's told like any other shortcut, so it
-  ends with '"again" asks for it afresh', though "again" still asks for the last named situation.
+None.
 
 ## Rules that must always hold
 
@@ -86,6 +82,8 @@
 - "Retrace" gets "Not from here" if any step couldn't be done when its turn came. So it does if,
   before anything had surprised him, he'd come to a step that he hasn't experienced, that he knows
   gets him cornered, or that would end after nine.
+- A "retrace" that halts ends with "(That was new, so he has stopped retracing.)" Only a request
+  advises "again".
 - A game that was saved before there was a "retrace" has no morning to retrace. If it was saved
   partway through a morning, that one can't be retraced either.
 - To a named situation, he takes the route that ends soonest, even if it spends a biscuit or the

@@ -12,7 +12,7 @@ import ./refusal
 import ./rule { Action }
 import ./shortcut { Journey, is_familiar, is_retrace, sets_off_as_he_should, tried, typed }
 import ./situation { Condition, Situation, dawn, describe }
-import ./summary
+import ./summary { Errand }
 import ./village/scenery
 import ./village/village
 
@@ -210,7 +210,7 @@ fn Session.skip_to(edit self, edit page: Page, goal: [Condition]) {
   }
 
   journey = shortcut.follow(edit @game, route)
-  @recount(edit page, journey, goal)
+  @recount(edit page, journey, :request(goal))
   prove @last_steps == route[..journey.turns.size]
 }
 
@@ -220,16 +220,16 @@ fn Session.retrace(edit self, edit page: Page) {
   if @game.to_retrace.is_empty() {
     page.say("There's no morning to retrace yet.")
   } else if shortcut.retrace(edit @game) is some(journey) {
-    @recount(edit page, journey, [:at(@game.now.place)])
+    @recount(edit page, journey, :retrace)
   } else {
     page.say("'Not from here. Try \"whistle\", and then \"retrace\".'")
   }
 }
 
 // Tells of a shortcut that he has just taken, and keeps it for "steps".
-fn Session.recount(edit self, edit page: Page, journey: Journey, goal: [Condition]) {
+fn Session.recount(edit self, edit page: Page, journey: Journey, errand: Errand) {
   @last_steps = journey.turns.map(turn => turn.lesson.rule.action)
-  summary.tell(edit page, journey, goal, @game, mood: @shortcuts_taken)
+  summary.tell(edit page, journey, errand, @game, mood: @shortcuts_taken)
   @shortcuts_taken += 1
 }
 

@@ -174,7 +174,7 @@ test "a surprise halts \"retrace\", even on the way to a step that he couldn't f
   var session = Session.new()
   reply = session.type("{to_major}; wait 10; retrace")
   expect reply.contains("stood about until 8:25. Same as ever. Only... hang on.' Major")
-  expect reply.contains("the shortcut has stopped")
+  expect reply.contains("(That was new, so he has stopped retracing.)")
   expect session.type("steps").contains("typing: go to the High Street wait 13 [Morning 2, 8:25")
 
   // It won't surprise him twice, so the next time he'd get as far as the butcher's door.

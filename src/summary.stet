@@ -5,9 +5,12 @@ import ./page { Page, series }
 import ./shortcut { Journey }
 import ./situation { Condition, clock, describe }
 
+// What he set off to do.
+pub type Errand = request(goal: List<Condition>) | retrace
+
 // `game` is as the journey left it. The journey has at least one turn. `mood` picks his turns of
 // phrase.
-pub fn tell(edit page: Page, journey: Journey, goal: [Condition], game: Game, mood: Int) {
+pub fn tell(edit page: Page, journey: Journey, errand: Errand, game: Game, mood: Int) {
   last = journey.turns[journey.turns.size - 1]
 
   // A step that went as it never has before isn't old news, so it's told in full.
@@ -24,7 +27,12 @@ pub fn tell(edit page: Page, journey: Journey, goal: [Condition], game: Game, mo
   } else if journey.is_surprised {
     speech.push("Same as ever. Only... hang on.")
   } else {
-    speech.push("So here I am, {describe(goal)}. {grumbles[mood % grumbles.size]}")
+    reached = match errand {
+      :request(goal) => describe(goal)
+      :retrace => Condition.at(game.now.place).phrase()
+    }
+
+    speech.push("So here I am, {reached}. {grumbles[mood % grumbles.size]}")
   }
 
   page.say("'{speech.join(" ")}'")
@@ -40,7 +48,10 @@ pub fn tell(edit page: Page, journey: Journey, goal: [Condition], game: Game, mo
 
   if journey.is_surprised {
     page.gap()
-    page.say("(That was new, so the shortcut has stopped. \"again\" asks for it afresh.)")
+    page.say(match errand {
+      :request(_) => "(That was new, so the shortcut has stopped. \"again\" asks for it afresh.)"
+      :retrace => "(That was new, so he has stopped retracing.)"
+    })
   }
 }
 
