@@ -1,0 +1,26 @@
+#!/bin/sh
+# Names things and circumstances to the built program, $PROGRAM, and compares all that it prints
+# after its opening with requests.txt.
+set -e
+expected="$(dirname "$0")/requests.txt"
+
+# Takes the lines to type, separated by semicolons.
+play() {
+  echo ===
+  echo "$1" | tr -d '\n' | tr ';' '\n' | "$PROGRAM" > out
+  sed '1,/^\[Morning/d' out
+}
+
+{
+  play "go to the High Street;give Pickle a biscuit;go to the green;open the gate;
+go to the garden;give Duchess a biscuit;take the ball on the lawn;bag;again;
+pick up the ball from the lawn;whistle;take the ball in the garden;"
+  play "go to the High Street;give Pickle a biscuit;go to the green;open the gate;
+go to the garden;give Duchess a biscuit;get the ball on the lawn;go to the green;whistle;
+get the ball on the lawn;whistle;get to the garden with the ball on the lawn;
+take the ball on the lawn to the green;"
+  play "go to the High Street;wait until 8:20;take the sausage from the butcher's;
+go to the butcher's;take the sausage at the butcher's;take the sausage on the counter;
+go to the alley;whistle;take the sausage to the alley;"
+} > printed
+diff "$expected" printed

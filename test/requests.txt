@@ -1,0 +1,247 @@
+===
+
+THE HIGH STREET
+A war memorial, a telephone box and Hogg's the butcher's. The curtains twitch.
+Pickle the terrier is under a bench on the way to the green, simmering. Major,
+the Colonel's Alsatian, is on sentry duty on the butcher's mat.
+He can head for the post office, the butcher's or the green.
+[Morning 1, 8:02, the High Street, 3 biscuits]
+
+Pickle inspects the biscuit on both sides, like a customs officer, and waves
+him on.
+[Morning 1, 8:03, the High Street, 2 biscuits]
+
+THE GREEN
+A bandstand, a duck pond and Rose Cottage. Mill Lane starts on the far side.
+Bishop the bloodhound is asleep by the alley. Only his nose is on duty. The
+garden gate is shut.
+He can head for the High Street, the alley, the garden or Mill Lane.
+[Morning 1, 8:06, the green, 2 biscuits]
+
+The gate swings open. A notice on it says PLEASE SHUT, twice.
+[Morning 1, 8:07, the green, 2 biscuits]
+
+THE GARDEN
+A sundial, a lawn cut with scissors, and Miss Pym's brass letterbox. Duchess
+the Pekingese is enthroned on the step, with one eye on the gate. A red ball
+lies on the lawn. The garden gate is open.
+He can head for the green.
+[Morning 1, 8:08, the garden, 2 biscuits]
+
+Duchess accepts the tribute and turns her back, so as not to be seen chewing.
+[Morning 1, 8:09, the garden, 1 biscuit]
+
+The ball goes into the mailbag. It is damp. He tries not to think of it as
+theft.
+[Morning 1, 8:10, the garden, 1 biscuit]
+
+He has the letter, the ball and 1 biscuit. The docket says:
+  COLLECT one sausage, Hogg's. DELIVER to V., the church porch, BY NINE.
+[Morning 1, 8:10, the garden, 1 biscuit]
+
+He hasn't been asked to get anywhere yet.
+[Morning 1, 8:10, the garden, 1 biscuit]
+
+He has the ball already.
+[Morning 1, 8:10, the garden, 1 biscuit]
+
+Norris puts down the bag, puts two fingers in his mouth and gets it over with.
+Pickle can hear a whistle anywhere in the parish, and regards it as cancelling
+all agreements.
+
+*** Cornered by Pickle the terrier (1 of the 11 dogs so far) ***
+
+The light goes odd. It is eight o'clock on Tuesday, and he has three biscuits.
+Nobody else has noticed, but Norris remembers everything. (To skip what he has
+done before, name a situation: "get to the High Street".)
+
+THE POST OFFICE
+The sorting room smells of string. The calendar says Tuesday.
+He can head for the High Street.
+[Morning 2, 8:00, the post office, 3 biscuits]
+
+The ball isn't here.
+[Morning 2, 8:00, the post office, 3 biscuits]
+
+===
+
+THE HIGH STREET
+A war memorial, a telephone box and Hogg's the butcher's. The curtains twitch.
+Pickle the terrier is under a bench on the way to the green, simmering. Major,
+the Colonel's Alsatian, is on sentry duty on the butcher's mat.
+He can head for the post office, the butcher's or the green.
+[Morning 1, 8:02, the High Street, 3 biscuits]
+
+Pickle inspects the biscuit on both sides, like a customs officer, and waves
+him on.
+[Morning 1, 8:03, the High Street, 2 biscuits]
+
+THE GREEN
+A bandstand, a duck pond and Rose Cottage. Mill Lane starts on the far side.
+Bishop the bloodhound is asleep by the alley. Only his nose is on duty. The
+garden gate is shut.
+He can head for the High Street, the alley, the garden or Mill Lane.
+[Morning 1, 8:06, the green, 2 biscuits]
+
+The gate swings open. A notice on it says PLEASE SHUT, twice.
+[Morning 1, 8:07, the green, 2 biscuits]
+
+THE GARDEN
+A sundial, a lawn cut with scissors, and Miss Pym's brass letterbox. Duchess
+the Pekingese is enthroned on the step, with one eye on the gate. A red ball
+lies on the lawn. The garden gate is open.
+He can head for the green.
+[Morning 1, 8:08, the garden, 2 biscuits]
+
+Duchess accepts the tribute and turns her back, so as not to be seen chewing.
+[Morning 1, 8:09, the garden, 1 biscuit]
+
+The ball goes into the mailbag. It is damp. He tries not to think of it as
+theft.
+[Morning 1, 8:10, the garden, 1 biscuit]
+
+THE GREEN
+A bandstand, a duck pond and Rose Cottage. Mill Lane starts on the far side.
+Bishop the bloodhound is asleep by the alley. Only his nose is on duty. The
+garden gate is open.
+He can head for the High Street, the alley, the garden or Mill Lane.
+[Morning 1, 8:11, the green, 1 biscuit]
+
+Norris puts down the bag, puts two fingers in his mouth and gets it over with.
+Pickle can hear a whistle anywhere in the parish, and regards it as cancelling
+all agreements.
+
+*** Cornered by Pickle the terrier (1 of the 11 dogs so far) ***
+
+The light goes odd. It is eight o'clock on Tuesday, and he has three biscuits.
+Nobody else has noticed, but Norris remembers everything. (To skip what he has
+done before, name a situation: "get to the High Street".)
+
+THE POST OFFICE
+The sorting room smells of string. The calendar says Tuesday.
+He can head for the High Street.
+[Morning 2, 8:00, the post office, 3 biscuits]
+
+Norris sighs, and falls back on morning 1.
+
+'I trudged to the High Street, paid Pickle his toll, and plodded to the green.
+Then I opened the garden gate, tramped to the garden, and paid tribute to
+Duchess. I stole Duchess's ball. So here I am, with the ball. I used to like
+dogs.'
+
+THE GARDEN
+A sundial, a lawn cut with scissors, and Miss Pym's brass letterbox. Duchess
+has her back to him, and is not eating a biscuit. The garden gate is open.
+He can head for the green.
+[Morning 2, 8:10, the garden, 1 biscuit]
+
+Norris puts down the bag, puts two fingers in his mouth and gets it over with.
+Pickle can hear a whistle anywhere in the parish, and regards it as cancelling
+all agreements.
+
+*** Cornered by Pickle the terrier (1 of the 11 dogs so far) ***
+
+Eight o'clock. Tuesday. Three biscuits. He is beginning to see a pattern.
+
+THE POST OFFICE
+The sorting room smells of string. The calendar says Tuesday.
+He can head for the High Street.
+[Morning 3, 8:00, the post office, 3 biscuits]
+
+Norris shuts his eyes, and falls back on morning 1.
+
+'I trudged to the High Street, paid Pickle his toll (that's 3 times now), and
+plodded to the green. Then I opened the garden gate, and tramped to the
+garden. So here I am, in the garden with the ball on the lawn. I could do it
+in my sleep, if I ever got any.'
+
+THE GARDEN
+A sundial, a lawn cut with scissors, and Miss Pym's brass letterbox. Duchess
+the Pekingese is enthroned on the step, with one eye on the gate. A red ball
+lies on the lawn. The garden gate is open.
+He can head for the green.
+[Morning 3, 8:08, the garden, 2 biscuits]
+
+Norris hitches up the bag, and falls back on morning 1.
+
+'I paid tribute to Duchess (that's 3 times now), stole Duchess's ball, and
+trudged to the green. So here I am, with the ball on the green. No, don't
+thank me. Nobody does.'
+
+THE GREEN
+A bandstand, a duck pond and Rose Cottage. Mill Lane starts on the far side.
+Bishop the bloodhound is asleep by the alley. Only his nose is on duty. The
+garden gate is open.
+He can head for the High Street, the alley, the garden or Mill Lane.
+[Morning 3, 8:11, the green, 1 biscuit]
+
+===
+
+THE HIGH STREET
+A war memorial, a telephone box and Hogg's the butcher's. The curtains twitch.
+Pickle the terrier is under a bench on the way to the green, simmering. Major,
+the Colonel's Alsatian, is on sentry duty on the butcher's mat.
+He can head for the post office, the butcher's or the green.
+[Morning 1, 8:02, the High Street, 3 biscuits]
+
+Norris waits.
+8:20. The butcher's mat is empty. From upstairs comes the sound of a
+five-minute breakfast.
+[Morning 1, 8:20, the High Street, 3 biscuits]
+
+The sausage isn't here.
+[Morning 1, 8:20, the High Street, 3 biscuits]
+
+He steps over the empty mat. It is still warm.
+
+THE BUTCHER'S
+Sawdust, tiles and a plaster pig. The back door gives on to an alley. One
+sausage lies on the counter, with a label on it.
+He can head for the High Street or the alley.
+[Morning 1, 8:21, the butcher's, 3 biscuits]
+
+Mr Hogg wraps the sausage as if it were going abroad. It takes five minutes.
+'Standing order,' he says. 'Old Wilf took one up every morning for eleven
+years, till he passed. Nobody's come for it since.' The smell goes straight
+through the paper.
+[Morning 1, 8:26, the butcher's, 3 biscuits]
+
+He has the sausage already.
+[Morning 1, 8:26, the butcher's, 3 biscuits]
+
+THE ALLEY
+A brick slot between the butcher's and the green, with a coal yard on one
+side. Tiny the mastiff is lying in the alley, and is the same shape as it. The
+yard gate is shut.
+He can head for the butcher's or the green.
+[Morning 1, 8:27, the alley, 3 biscuits]
+
+Norris puts down the bag, puts two fingers in his mouth and gets it over with.
+Pickle can hear a whistle anywhere in the parish, and regards it as cancelling
+all agreements.
+
+*** Cornered by Pickle the terrier (1 of the 11 dogs so far) ***
+
+The light goes odd. It is eight o'clock on Tuesday, and he has three biscuits.
+Nobody else has noticed, but Norris remembers everything. (To skip what he has
+done before, name a situation: "get to the High Street".)
+
+THE POST OFFICE
+The sorting room smells of string. The calendar says Tuesday.
+He can head for the High Street.
+[Morning 2, 8:00, the post office, 3 biscuits]
+
+Norris sighs, and falls back on morning 1.
+
+'I trudged to the High Street, stood about until 8:20, and slipped into the
+butcher's while Major was at breakfast. Then I watched Hogg wrap the sausage,
+and plodded to the alley. So here I am, with the sausage in the alley. I used
+to like dogs.'
+
+THE ALLEY
+A brick slot between the butcher's and the green, with a coal yard on one
+side. Tiny the mastiff is lying in the alley, and is the same shape as it. The
+yard gate is shut.
+He can head for the butcher's or the green.
+[Morning 2, 8:27, the alley, 3 biscuits]
+
