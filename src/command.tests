@@ -174,3 +174,54 @@ test "all that follows \"save\" is the name, just as it was typed" {
     and in_street("please save\t{name} ") == :save(name)
   expect in_street(each("saved", "save-anna", "save,anna", "god save")) fails Puzzled { .. }
 }
+
+const taking: List<Text> = ["take", "pick up", "collect", "buy"]
+const getting: List<Text> = ["get", "fetch", "reach", "skip", "be"]
+
+// Whether these words say where the thing is kept.
+fn is_where_kept(thing: Thing, preposition: Str, spot: Str) -> Bool {
+  place = Place.all.first_where(place => place.aliases.split_text(", ").has(spot))
+  match thing {
+    :ball if spot == "lawn" => preposition is "on" | "from"
+    :ball => place == :garden and preposition is "in" | "from"
+    :sausage if spot == "counter" => preposition is "on" | "from"
+    :sausage => place == :butchers and preposition is "at" | "in" | "from"
+    :letter | :lavender => false
+  }
+}
+
+test "whatever is said of where, he goes for the thing, in one step just if it's kept there" {
+  set_time_limit(120s)
+  (verb, thing) = (each(taking + getting), each(Thing.all))
+  context = Context { place: each(Place.office, :garden, :butchers), minute: 500, dogs: [] }
+  spots = "lawn, counter, {Place.all.map(place => place.aliases).join(", ")}"
+  for name in thing.aliases.split_text(", ") {
+    for spot in spots.split_text(", ") {
+      for preposition in ["at", "in", "into", "on", "from", "to"] {
+        got = reading("{verb} the {name} {preposition} the {spot}", context)
+        if (taking.has(verb) and is_where_kept(thing, preposition, spot))
+            or (thing, preposition, spot) == (:ball, "on", "lawn") {
+          expect got == reading("{verb} the {name}", context)
+        } else if got is :command(order) {
+          expect order is :skip_to(goal)
+            and goal[..] is [:so(fact), :at(_)]
+            and fact == thing.is_carried
+        }
+      }
+    }
+  }
+}
+
+test "\"the ball on the lawn\" is the ball straight after the verb, and lies there elsewhere" {
+  verb = each(taking + getting)
+  context = Context { place: each(Place.office, :garden), minute: 500, dogs: [] }
+  for rest in ["to the green", "by 8:30", "and the letter", "in the garden", ", no biscuits", "x"] {
+    expect reading("{verb} the ball on the lawn {rest}", context)
+      == reading("{verb} the ball {rest}", context)
+  }
+
+  lying = Condition.not_so(:ball_taken)
+  expect in_garden("{verb} the letter {each("with", "and")} the ball on the lawn")
+    == :skip_to([:so(:has_letter), lying])
+  expect in_garden("get with the ball on the lawn") == :skip_to([lying])
+}
