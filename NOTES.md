@@ -113,6 +113,12 @@ None.
 - "Go to" a place is a single step, and "get to" is a shortcut. "Take" a thing is always a single
   step. "Get" a thing is one only where the sausage or the ball is kept, when he hasn't got it and
   knows no route to it from there.
+- Straight after "take", "get" or their synonyms, "the ball on the lawn" just means "the ball".
+  Anywhere else in a request, it means that the ball is lying there.
+- A "take" that adds only where the thing is kept is a plain "take", wherever he stands. That's the
+  ball in or from the garden, or on or from the lawn, and the sausage at, in or from the butcher's,
+  or on or from the counter. Any name for the place will do, and so will both at once. With anything
+  more, or after "get", a place is where he's to end up.
 - What he gives goes to the one who's named, or is refused. A ball that he throws goes to whoever
   runs after it.
 - With Salt and Pepper both there, "the dachshund" gets "Say which: Salt or Pepper."

@@ -32,6 +32,9 @@ After `go to the High Street`, `give Pickle a biscuit`, `go to the green` and `w
     'I trudged to the High Street, paid Pickle his toll, and plodded to the green.
     So here I am, on the green. I used to like dogs.'
 
+`take the ball on the lawn` and `take the sausage from the butcher's` only say where the thing is
+kept, so each is a single step. `take the sausage to the church` is a shortcut.
+
 Two things that each worked may not work together. At the first thing that's new to him, the
 shortcut stops and you have control again. He remembers that too, and plans around it next time. If
 he knows no route, he says what's missing, and no time passes. He may hint at an experiment, but a

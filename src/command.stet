@@ -63,7 +63,7 @@ fn read_command(edit words: Words, context: Context) -> Command {
   if words.read("again, g, carry on, continue") { return :again }
   if words.read("retrace") { return :retrace }
   if words.read("get, fetch, reach, skip, be") {
-    goal = request.read_goal(edit words)
+    goal = read_wanted(edit words)
     return if thing_to_hand(goal, context.place) is some(thing) {
       :get_here(thing)
     } else {
@@ -80,12 +80,38 @@ fn read_command(edit words: Words, context: Context) -> Command {
   if words.read("take, pick up, collect, buy") {
     var ahead = copy words
     thing = ahead.read_thing() else fail ahead.puzzled()
-    goal = request.read_goal(edit words)
-    return if ahead.is_done() { :act(:pick_up(thing)) } else { :skip_to(goal) }
+    while ahead.read(where_kept(thing)) {}
+    if not ahead.is_done() { return :skip_to(read_wanted(edit words)) }
+    words = ahead
+    return :act(:pick_up(thing))
   }
 
   if words.read_place() is some(place) { return :act(:go(place)) }
   :act(read_handling(edit words, context))
+}
+
+// What follows "get" or "take". If it begins with "the ball on the lawn", that's the ball itself.
+fn read_wanted(edit words: Words) -> List<Condition> {
+  var ahead = copy words
+  if not (ahead.read_thing() == :ball and ahead.read("on lawn")) {
+    return request.read_goal(edit words)
+  }
+
+  words = ahead
+  request.read_goal(edit words, [:so(:has_ball)])
+}
+
+// The ways to say where a thing is kept, separated by commas.
+fn where_kept(thing: Thing) -> Text {
+  match thing {
+    :ball => "on lawn, from lawn, {phrases_for(["in", "from"], :garden)}"
+    :sausage => "on counter, from counter, {phrases_for(["at", "in", "from"], :butchers)}"
+    :letter | :lavender => ""
+  }
+}
+
+fn phrases_for(prepositions: [Text], place: Place) -> Text {
+  prepositions.flat_map(word => place.aliases.split(',').map(alias => "{word} {alias}")).join(",")
 }
 
 // Of anything but these, there's no more to see than `look` shows.

@@ -44,6 +44,15 @@ test "a named situation is a shortcut, and a bare place or thing is a step" {
     == :get_here(:sausage)
 }
 
+test "saying only where it's kept, twice over or after a comma, is still a plain \"take\"" {
+  expect in_street(
+    each("take the sausage from the counter at Hogg's", "buy a sausage, in the shop")
+  ) == :act(:pick_up(:sausage))
+  expect in_street("take the sausage at the butcher's by 8:30")
+    == :skip_to([:so(:has_sausage), :at(:butchers), :by(510)])
+  expect in_street(each("take the ball from", "take the ball on the counter")) fails Puzzled { .. }
+}
+
 test in_alley {
   "open gate"        => :act(:open(:yard))
   "close"            => :act(:shut(:yard))

@@ -4,9 +4,9 @@ import ./situation { Condition, biscuit_ration }
 import ./words { Puzzled, Words }
 
 // Reads to the end of the line. A word that isn't understood is never skipped, since he would then
-// set off to do something that wasn't asked.
-pub fn read_goal(edit words: Words) -> List<Condition> {
-  var goal = List<Condition>(), sense = Sense.wanted
+// set off to do something that wasn't asked. `start` has any parts that have been read already.
+pub fn read_goal(edit words: Words, take start: List<Condition> = []) -> List<Condition> {
+  var goal = start, sense = Sense.wanted
   while goal.is_empty() or not words.is_done() {
     sense = read_sense(edit words, if goal.is_empty() { none } else { sense })
     if read_circumstance(edit words, is_denied: sense is :no | :without) is some(conditions) {
