@@ -22,5 +22,12 @@ take the ball on the lawn to the green;"
   play "go to the High Street;wait until 8:20;take the sausage from the butcher's;
 go to the butcher's;take the sausage at the butcher's;take the sausage on the counter;
 go to the alley;whistle;take the sausage to the alley;"
+  play "go to the High Street;give Pickle a biscuit;go to the green;wait until 8:41;whistle;
+get to the green at 8:45 with Rocket about;get to the green with Rocket about;
+get to the green with Rocket gone;get Rocket gone;"
+  play "go to the High Street;give Pickle a biscuit;go to the green;open the gate;
+go to the garden;give Duchess a biscuit;take the ball;go to the green;wait until 8:30;
+throw the ball;whistle;get to the green with Rocket gone;get to the green with Rocket about;
+whistle;get to the green with the ball and Rocket gone;"
 } > printed
 diff "$expected" printed

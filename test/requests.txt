@@ -245,3 +245,196 @@ yard gate is shut.
 He can head for the butcher's or the green.
 [Morning 2, 8:27, the alley, 3 biscuits]
 
+===
+
+THE HIGH STREET
+A war memorial, a telephone box and Hogg's the butcher's. The curtains twitch.
+Pickle the terrier is under a bench on the way to the green, simmering. Major,
+the Colonel's Alsatian, is on sentry duty on the butcher's mat.
+He can head for the post office, the butcher's or the green.
+[Morning 1, 8:02, the High Street, 3 biscuits]
+
+Pickle inspects the biscuit on both sides, like a customs officer, and waves
+him on.
+[Morning 1, 8:03, the High Street, 2 biscuits]
+
+THE GREEN
+A bandstand, a duck pond and Rose Cottage. Mill Lane starts on the far side.
+Bishop the bloodhound is asleep by the alley. Only his nose is on duty. The
+garden gate is shut.
+He can head for the High Street, the alley, the garden or Mill Lane.
+[Morning 1, 8:06, the green, 2 biscuits]
+
+Norris waits.
+8:28. Rocket the greyhound is a streak between here and Mill Lane. 'Twelve
+minutes!' shouts a boy with a stopwatch. 'Eight twenty-eight till twenty to,
+unless he sees a ball!'
+8:40. The greyhound has been led home in a blanket, and the way to Mill Lane
+is clear.
+[Morning 1, 8:41, the green, 2 biscuits]
+
+Norris puts down the bag, puts two fingers in his mouth and gets it over with.
+Pickle can hear a whistle anywhere in the parish, and regards it as cancelling
+all agreements.
+
+*** Cornered by Pickle the terrier (1 of the 11 dogs so far) ***
+
+The light goes odd. It is eight o'clock on Tuesday, and he has three biscuits.
+Nobody else has noticed, but Norris remembers everything. (To skip what he has
+done before, name a situation: "get to the High Street".)
+
+THE POST OFFICE
+The sorting room smells of string. The calendar says Tuesday.
+He can head for the High Street.
+[Morning 2, 8:00, the post office, 3 biscuits]
+
+'I can be on the green with Rocket about at 8:28, but I don't know how to do
+it at 8:45.'
+[Morning 2, 8:00, the post office, 3 biscuits]
+
+Norris sighs, and falls back on morning 1.
+
+'I trudged to the High Street, paid Pickle his toll, and plodded to the green.
+Then I stood about until 8:28. So here I am, on the green with Rocket about. I
+used to like dogs.'
+
+THE GREEN
+A bandstand, a duck pond and Rose Cottage. Mill Lane starts on the far side.
+Bishop the bloodhound is asleep by the alley. Only his nose is on duty. Rocket
+the greyhound is a streak between here and Mill Lane. 'Twelve minutes!' shouts
+a boy with a stopwatch. 'Eight twenty-eight till twenty to, unless he sees a
+ball!' The garden gate is shut.
+He can head for the High Street, the alley, the garden or Mill Lane.
+[Morning 2, 8:28, the green, 2 biscuits]
+
+Norris shuts his eyes, and falls back on morning 1.
+
+'I stood about until 8:40. So here I am, on the green with Rocket gone. I
+could do it in my sleep, if I ever got any.'
+
+THE GREEN
+A bandstand, a duck pond and Rose Cottage. Mill Lane starts on the far side.
+Bishop the bloodhound is asleep by the alley. Only his nose is on duty. The
+greyhound has been led home in a blanket, and the way to Mill Lane is clear.
+The garden gate is shut.
+He can head for the High Street, the alley, the garden or Mill Lane.
+[Morning 2, 8:40, the green, 2 biscuits]
+
+'I am with Rocket gone,' says Norris. 'This is it. This is what it's like.'
+[Morning 2, 8:40, the green, 2 biscuits]
+
+===
+
+THE HIGH STREET
+A war memorial, a telephone box and Hogg's the butcher's. The curtains twitch.
+Pickle the terrier is under a bench on the way to the green, simmering. Major,
+the Colonel's Alsatian, is on sentry duty on the butcher's mat.
+He can head for the post office, the butcher's or the green.
+[Morning 1, 8:02, the High Street, 3 biscuits]
+
+Pickle inspects the biscuit on both sides, like a customs officer, and waves
+him on.
+[Morning 1, 8:03, the High Street, 2 biscuits]
+
+THE GREEN
+A bandstand, a duck pond and Rose Cottage. Mill Lane starts on the far side.
+Bishop the bloodhound is asleep by the alley. Only his nose is on duty. The
+garden gate is shut.
+He can head for the High Street, the alley, the garden or Mill Lane.
+[Morning 1, 8:06, the green, 2 biscuits]
+
+The gate swings open. A notice on it says PLEASE SHUT, twice.
+[Morning 1, 8:07, the green, 2 biscuits]
+
+THE GARDEN
+A sundial, a lawn cut with scissors, and Miss Pym's brass letterbox. Duchess
+the Pekingese is enthroned on the step, with one eye on the gate. A red ball
+lies on the lawn. The garden gate is open.
+He can head for the green.
+[Morning 1, 8:08, the garden, 2 biscuits]
+
+Duchess accepts the tribute and turns her back, so as not to be seen chewing.
+[Morning 1, 8:09, the garden, 1 biscuit]
+
+The ball goes into the mailbag. It is damp. He tries not to think of it as
+theft.
+[Morning 1, 8:10, the garden, 1 biscuit]
+
+THE GREEN
+A bandstand, a duck pond and Rose Cottage. Mill Lane starts on the far side.
+Bishop the bloodhound is asleep by the alley. Only his nose is on duty. The
+garden gate is open.
+He can head for the High Street, the alley, the garden or Mill Lane.
+[Morning 1, 8:11, the green, 1 biscuit]
+
+Norris waits.
+8:28. Rocket the greyhound is a streak between here and Mill Lane. 'Twelve
+minutes!' shouts a boy with a stopwatch. 'Eight twenty-eight till twenty to,
+unless he sees a ball!'
+[Morning 1, 8:30, the green, 1 biscuit]
+
+Rocket catches the ball without slowing down and, having no way to stop,
+leaves the parish.
+[Morning 1, 8:31, the green, 1 biscuit]
+
+Norris puts down the bag, puts two fingers in his mouth and gets it over with.
+Pickle can hear a whistle anywhere in the parish, and regards it as cancelling
+all agreements.
+
+*** Cornered by Pickle the terrier (1 of the 11 dogs so far) ***
+
+The light goes odd. It is eight o'clock on Tuesday, and he has three biscuits.
+Nobody else has noticed, but Norris remembers everything. (To skip what he has
+done before, name a situation: "get to the High Street".)
+
+THE POST OFFICE
+The sorting room smells of string. The calendar says Tuesday.
+He can head for the High Street.
+[Morning 2, 8:00, the post office, 3 biscuits]
+
+Norris sighs, and falls back on morning 1.
+
+'I trudged to the High Street, paid Pickle his toll, and plodded to the green.
+Then I opened the garden gate, tramped to the garden, and paid tribute to
+Duchess. I stole Duchess's ball, traipsed to the green, and stood about until
+8:28. After that I threw the ball for Rocket. So here I am, on the green with
+Rocket gone. I used to like dogs.'
+
+THE GREEN
+A bandstand, a duck pond and Rose Cottage. Mill Lane starts on the far side.
+Bishop the bloodhound is asleep by the alley. Only his nose is on duty. The
+garden gate is open.
+He can head for the High Street, the alley, the garden or Mill Lane.
+[Morning 2, 8:29, the green, 1 biscuit]
+
+'Not from here. From a fresh morning I could do it by 8:28.' ("whistle" gives
+this one up, and then "again" asks again.)
+[Morning 2, 8:29, the green, 1 biscuit]
+
+Norris puts down the bag, puts two fingers in his mouth and gets it over with.
+Pickle can hear a whistle anywhere in the parish, and regards it as cancelling
+all agreements.
+
+*** Cornered by Pickle the terrier (1 of the 11 dogs so far) ***
+
+Eight o'clock. Tuesday. Three biscuits. He is beginning to see a pattern.
+
+THE POST OFFICE
+The sorting room smells of string. The calendar says Tuesday.
+He can head for the High Street.
+[Morning 3, 8:00, the post office, 3 biscuits]
+
+Norris shuts his eyes, and falls back on morning 1.
+
+'I trudged to the High Street, paid Pickle his toll (that's 3 times now), and
+plodded to the green. Then I opened the garden gate, tramped to the garden,
+and paid tribute to Duchess. I stole Duchess's ball, traipsed to the green,
+and stood about until 8:40. Same as ever. Only... hang on.'
+
+The greyhound has been led home in a blanket, and the way to Mill Lane is
+clear.
+He can head for the High Street, the alley, the garden or Mill Lane.
+
+(That was new, so the shortcut has stopped. "again" asks for it afresh.)
+[Morning 3, 8:40, the green, 1 biscuit]
+
