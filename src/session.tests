@@ -1,5 +1,7 @@
 import random
 import ./diary { random_goal }
+import ./memory { Memory }
+import ./names { Fact, Place }
 import ./playing { random_action }
 import ./situation { dawn }
 import ./trail
@@ -453,4 +455,43 @@ test "he repeats what he's to be without with an \"or\"" {
   var session = Session.new()
   expect session.type("street; whistle; get to the street without the ball or the sausage")
     .contains("So here I am, in the High Street without the ball or the sausage. I used to")
+}
+
+// Each circumstance that says where somebody or something is, and what there is to see if it's so.
+table Whereabouts | phrase: Str                 | place: Place | seen: Str {
+  ball_lying      | "with the ball on the lawn" | :garden      | "ball lies on the lawn"
+  tiny_in_yard    | "with Tiny in the yard"     | :alley       | "Tiny is in the coal yard"
+  tiny_in_alley   | "with Tiny in the alley"    | :alley       | "is lying in the alley"
+  rocket_about    | "with Rocket about"         | :green       | "Rocket the greyhound is a streak"
+  admiral_afloat  | "with Admiral swimming"     | :towpath     | "a wake is gaining"
+  admiral_ashore  | "with Admiral ashore"       | :towpath     | "stands on the middle stone"
+  sheep_loose     | "with the sheep loose"      | :lane        | "full of sheep"
+  sheep_in        | "with the sheep in"         | :farm        | "gazing at forty sheep"
+}
+
+// Whether he'd say that he's in this situation already.
+fn would_say(now: Situation, request: Str) -> Bool {
+  :skip_to(goal) = Session.new().read("get {request}") else panic("it's a request")
+  Reach(Memory.new(), now).best(goal) is not none
+}
+
+test "he says that somebody is somewhere just when the scene there would" (now: Situation) {
+  for whereabouts in Whereabouts.all {
+    sights = scenery.in_view(Situation { ..now, place: whereabouts.place })
+    expect would_say(now, whereabouts.phrase)
+      == sights.any(sight => sight.text.contains(whereabouts.seen))
+  }
+}
+
+test "Rocket is neither about nor gone until 8:28, and denying one asks for the other" {
+  has_run_off = each(false, true)
+  var now = Situation { ..dawn(), minute: each(480..=540) }
+  now.facts[Int(Fact.rocket_gone)] = has_run_off
+  for request in ["with Rocket about", "without Rocket gone"] {
+    expect would_say(now, request) == (508 <= now.minute <= 519 and not has_run_off)
+  }
+
+  for request in ["with Rocket gone", "without Rocket about"] {
+    expect would_say(now, request) == (now.minute >= 520 or has_run_off)
+  }
 }
