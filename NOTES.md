@@ -28,6 +28,7 @@ None.
     cornered: the same place, minute, bag, gates and dogs.
 16. When he doesn't set off on a "retrace", no time passes and nothing changes.
 17. "Quit" never loses a step without warning me.
+18. Norris only says that Rocket is about when I'd see him on the green.
 
 ## Other rules
 
@@ -100,6 +101,9 @@ None.
   and it's the only one that follows "Not from here".
 - In a request, "by" and "from" include the minute named, "before" and "after" don't, and "at" is
   exact. "Two biscuits" means at least two. A word that he doesn't know refuses the whole request.
+- In a request, Rocket is "about" from 8:28 to 8:39, unless he has run off after the ball. He's
+  "gone" once he has run off, and from 8:40. Before 8:28 he's neither. Denying one asks for the
+  other, and neither names a place. That goes for "again" in an older save too.
 - "From 8:20 to 8:24" is a span, with both ends in it. A time in words comes first, though, so "from
   eight to nine" is from 8:52. A number by itself is an hour from 1 to 12, and never minutes past.
 - No name, number or time runs across a comma. A count of biscuits that comes straight after a time

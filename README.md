@@ -95,6 +95,9 @@ and what came of it. He *foresees* a step when a lesson tells him that it will w
 - It halts at the first surprise, and for nothing else. A surprise is a step that doesn't go as he
   foresaw, or a new sight. Each teaches him something, so the same thing never surprises him twice.
 - If it doesn't halt, it ends where you asked.
+- A request for "Rocket about" is only met when he could be seen on the green, and one for "Rocket
+  gone" when he couldn't. That he's about whenever he could be seen, and isn't gone before he has
+  come, are only tested.
 - If he foresees any route to what you asked for, he sets off on the best: the one that ends
   soonest, then has the fewest feeds and throws, then has the fewest steps other than waits.
 - That goes for `get the ball` in the garden and `get the sausage` in the butcher's too. They're a

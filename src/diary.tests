@@ -63,9 +63,29 @@ pub fn Diary.last_cornering(self) -> read List<Entry>? {
   @mornings.last_where(morning => morning.last()?.action != :whistle)
 }
 
+// What NOTES.md says that a request means.
+pub fn is_as_asked(now: Situation, goal: [Condition]) -> Bool {
+  has_run_off = now.is_so(:rocket_gone)
+  for part in goal {
+    is_met = match part {
+      :not_so(:rocket_gone) => now.minute is 508..=519 and not has_run_off
+      :so(:rocket_gone) => has_run_off or now.minute >= 520
+      else => now.meets(part)
+    }
+
+    if not is_met { return false }
+  }
+
+  true
+}
+
 pub fn random_goal(edit rng: random.Rng) -> List<Condition> {
   var goal: List<Condition> = [:at(Place.all[rng.below(Place.all.size)])]
   if rng.below(2) == 0 { goal.push(:so(Fact.all[rng.below(Fact.all.size)])) }
   if rng.below(3) == 0 { goal.push(:from(eight + rng.below(60))) }
+  if rng.below(6) == 0 {
+    goal.push_unique(if rng.below(2) == 0 { :so(:rocket_gone) } else { :not_so(:rocket_gone) })
+  }
+
   goal
 }

@@ -1,5 +1,5 @@
 import random
-import ./diary { Diary, random_goal }
+import ./diary { Diary, is_as_asked, random_goal }
 import ./names { Fact }
 import ./situation { eight }
 
@@ -26,7 +26,7 @@ test "he says that he has never tried a step only if his diary agrees" (seed: u3
 fn would_waiting_do(diary: Diary, place: Place, goal: [Condition]) -> Bool {
   var found = Set.of([diary.game.now]), pending: List<Situation> = [diary.game.now]
   while pending.pop() is some(now) {
-    if now.meets_all(goal) { return true }
+    if is_as_asked(now, goal) { return true }
     var nexts = diary.lived
       .filter(rule => rule.place == now.place)
       .filter_map(rule => diary.expects(now, rule.action))

@@ -110,9 +110,9 @@ fn effort_of(action: Action) -> Int {
 
 // Returns the earliest situation that meets the goal, and of those the least tiring.
 pub fn Reach.best(self, goal: [Condition]) -> Situation? {
-  claim if result is some(end) { @ways.has(end) and end.meets_all(goal) }
+  claim if result is some(end) { @ways.has(end) and end.fulfills(goal) }
   claim every other, way in @ways {
-    if other.meets_all(goal) {
+    if other.fulfills(goal) {
       result is some(end) and (end.minute, @ways[end].effort) <= (other.minute, way.effort)
     }
   }
@@ -120,11 +120,11 @@ pub fn Reach.best(self, goal: [Condition]) -> Situation? {
   var best: Situation? = none, least = (0, 0)
   for situation, way in @ways {
     invariant if best is some(end) {
-      @ways.has(end) and end.meets_all(goal) and least == (Int(end.minute), @ways[end].effort)
+      @ways.has(end) and end.fulfills(goal) and least == (Int(end.minute), @ways[end].effort)
     }
 
     cost = (Int(situation.minute), way.effort)
-    if situation.meets_all(goal) and (best is none or cost < least) {
+    if situation.fulfills(goal) and (best is none or cost < least) {
       best = situation
       least = cost
     }
@@ -137,7 +137,7 @@ pub fn Reach.route(self, goal: [Condition]) -> List<Action>? {
   // If he foresees any route to the goal, he finds one, and none is better.
   claim (result is not none) == has_route(@memory, @start, goal)
   claim if result is some(route) {
-    is_best(@memory, @start, goal, route) and route.is_empty() == @start.meets_all(goal)
+    is_best(@memory, @start, goal, route) and route.is_empty() == @start.fulfills(goal)
   }
 
   claim never panics
@@ -173,16 +173,16 @@ pub fn Reach.route(self, goal: [Condition]) -> List<Action>? {
 
 pub spec fn has_route(memory: Memory, start: Situation, goal: [Condition]) -> Bool {
   any route: List<Action> {
-    memory.end_of_route(start, route) is some(end) and end.meets_all(goal)
+    memory.end_of_route(start, route) is some(end) and end.fulfills(goal)
   }
 }
 
 // He foresees each step of it and expects it to end in the goal, and no other such route is better.
 pub spec fn is_best(memory: Memory, start: Situation, goal: [Condition], route: [Action]) -> Bool {
   memory.end_of_route(start, route) is some(end)
-    and end.meets_all(goal)
+    and end.fulfills(goal)
     and every other: List<Action> {
-      if memory.end_of_route(start, other) is some(other_end) and other_end.meets_all(goal) {
+      if memory.end_of_route(start, other) is some(other_end) and other_end.fulfills(goal) {
         drawbacks(route, end) <= drawbacks(other, other_end)
       }
     }

@@ -1,5 +1,5 @@
 import random
-import ./diary { Diary, random_goal }
+import ./diary { Diary, is_as_asked, random_goal }
 import ./playing { game_after, to_church, to_green, waits }
 import ./rule { Outcome, Rule }
 import ./situation { Change, Minutes, dawn }
@@ -106,7 +106,7 @@ test "he finds the best route that a diary of his mornings holds" (seed: u32, st
     for goal in [[Condition.at(place), :biscuits(rng.below(4))], random_goal(edit rng)] {
       best = costs
         .filter_map((end, cost) => {
-          if end.meets_all(goal) { some((Int(end.minute), cost)) } else { none }
+          if is_as_asked(end, goal) { some((Int(end.minute), cost)) } else { none }
         })
         .min()
 
@@ -130,7 +130,7 @@ test "he finds the best route that a diary of his mornings holds" (seed: u32, st
         now = next
       }
 
-      expect now.meets_all(goal) and best == (Int(now.minute), cost)
+      expect is_as_asked(now, goal) and best == (Int(now.minute), cost)
     }
   }
 }

@@ -117,7 +117,7 @@ spec fn waited(game: Game, minutes: Int) -> Game {
 spec fn skips_to(was: Session, now: Session, goal: [Condition]) -> Bool {
   now.last_goal == goal
     and now.is_won == was.is_won
-    and if was.game.now.meets_all(goal) or not has_route(was.game.memory, was.game.now, goal) {
+    and if was.game.now.fulfills(goal) or not has_route(was.game.memory, was.game.now, goal) {
       now.game == was.game
     } else {
       is_shortcut(was.game, now.last_steps, now.game, goal)
@@ -143,7 +143,7 @@ spec fn is_shortcut(was: Game, steps: [Action], now: Game, goal: [Condition]) ->
     })
     and now == typed(was, steps)
     and (is_familiar(was, steps, ends_in_news: true)
-      or (is_familiar(was, steps, ends_in_news: false) and now.now.meets_all(goal)))
+      or (is_familiar(was, steps, ends_in_news: false) and now.now.fulfills(goal)))
 }
 
 // Unless he sets off, nothing changes, and what "again" asks for never does. From a fresh morning

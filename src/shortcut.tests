@@ -1,5 +1,5 @@
 import random
-import ./diary { Diary, random_goal }
+import ./diary { Diary, is_as_asked, random_goal }
 import ./planner { Reach }
 import ./playing { game_after, play, random_action, to_church, to_green, waits }
 import ./situation { Condition, dawn, eight }
@@ -62,7 +62,7 @@ test "a shortcut is old steps, typed out, up to the first new thing" (seed: u32)
 
     expect skipping == diary.game
     expect journey.turns.size == typed and journey.is_surprised == is_new
-    expect is_new or skipping.now.meets_all(goal)
+    expect is_new or is_as_asked(skipping.now, goal)
   }
 }
 

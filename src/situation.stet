@@ -4,6 +4,8 @@ import ./names { Fact, Place }
 // Times are minutes after midnight.
 pub const eight = 8 * 60
 pub const nine = 9 * 60
+pub const rocket_comes = eight + 28
+pub const rocket_goes_home = eight + 40
 pub const biscuit_ration = 3
 
 pub type Minute = Int where eight <= it <= nine
@@ -26,7 +28,8 @@ pub fn dawn() -> Situation {
 
 pub fn Situation.is_so(self, fact: Fact) -> Bool { @facts[Int(fact)] }
 
-// One circumstance. Rules depend on these, and a request for a shortcut is a list of them.
+// One circumstance. Rules depend on these, which `meets` tests. A request for a shortcut is a list
+// of them too, which `fulfills` tests.
 pub type Condition =
   | at(Place)
   | so(Fact)
@@ -50,6 +53,16 @@ pub fn Situation.meets(self, condition: Condition) -> Bool {
 
 pub fn Situation.meets_all(self, conditions: [Condition]) -> Bool {
   conditions.all(condition => @meets(condition))
+}
+
+// Whether this is what a request asks for. To a rule or a sight, `rocket_gone` is only whether he
+// has run off after the ball. To a player, it's whether he's on the green, so the clock counts too.
+pub fn Situation.fulfills(self, goal: [Condition]) -> Bool {
+  goal.all(part => match part {
+    :not_so(:rocket_gone) => @meets(part) and rocket_comes <= @minute < rocket_goes_home
+    :so(:rocket_gone) => @meets(part) or @minute >= rocket_goes_home
+    else => @meets(part)
+  })
 }
 
 // The difference that a step makes.

@@ -1,11 +1,11 @@
 // The rules from the green to the church. Where several fit, the earliest decides.
 import /src/rule { Rule }
-import /src/situation { Change, Condition, eight }
+import /src/situation { Change, Condition, rocket_comes, rocket_goes_home }
 import ./building { opening, shutting, walk }
 
 internal const rockets_run: List<Condition> = [
-  :from(eight + 28),
-  :by(eight + 39),
+  :from(rocket_comes),
+  :by(rocket_goes_home - 1),
   :not_so(:rocket_gone),
 ]
 

@@ -1,7 +1,7 @@
 // What there is to see.
 import /src/names { Dog, Place }
 import /src/rule { Sight }
-import /src/situation { Condition, Situation, eight }
+import /src/situation { Condition, Situation, eight, rocket_goes_home }
 import ./country { rockets_run }
 import ./town { majors_breakfast }
 
@@ -84,7 +84,7 @@ fn town() -> List<Sight> {
       Rocket the greyhound is a streak between here and Mill Lane. 'Twelve minutes!' shouts a boy
       with a stopwatch. 'Eight twenty-eight till twenty to, unless he sees a ball!'
       """),
-    view(:green, [:from(eight + 40), :not_so(:rocket_gone)], """
+    view(:green, [:from(rocket_goes_home), :not_so(:rocket_gone)], """
       The greyhound has been led home in a blanket, and the way to Mill Lane is clear.
       """),
   ]
