@@ -33,6 +33,7 @@ throw the ball;go to the churchyard;go to the church;deliver the sausage;" ANNA
   sit "look;" anna
   rm anna.save
   sit "wait;quit;save;go to the High Street;save take-2;save norris;pat Major;quit;"
+  sit "wait;;quit;look;;quit;quit;"
 } > printed
 diff "$expected" printed
 

@@ -418,3 +418,35 @@ Major endures it, eyes front. His disc reads BREAKFAST 0820.
 
 Norris goes back to bed. It will still be Tuesday.
 
+=== eleven-dogs
+ELEVEN DOGS, ONE MORNING
+
+It is eight o'clock on Norris's first Tuesday as postman of Nether Barking. He
+has three dog biscuits, a letter for Miss Pym at Rose Cottage, and a docket
+that has been in the tray for some time:
+
+  COLLECT one sausage, Hogg's. DELIVER to V., the church porch, BY NINE.
+
+It shouldn't take long. (Try "go to the High Street", or "help".)
+
+THE POST OFFICE
+The sorting room smells of string. The calendar says Tuesday.
+He can head for the High Street.
+[Morning 1, 8:00, the post office, 3 biscuits]
+
+Norris waits.
+[Morning 1, 8:01, the post office, 3 biscuits]
+
+This game isn't saved. Type "save", or "quit" again to lose it.
+[Morning 1, 8:01, the post office, 3 biscuits]
+
+THE POST OFFICE
+The sorting room smells of string. The calendar says Tuesday.
+He can head for the High Street.
+[Morning 1, 8:01, the post office, 3 biscuits]
+
+This game isn't saved. Type "save", or "quit" again to lose it.
+[Morning 1, 8:01, the post office, 3 biscuits]
+
+Norris goes back to bed. It will still be Tuesday.
+
