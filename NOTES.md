@@ -2,7 +2,9 @@
 
 ## Open questions about the spec
 
-None.
+- **Should the end of input say anything if the game isn't in its file, and can't be put there?**
+  The tickets only have "quit" warn. But rule 11 says that I'm told, so it prints "(That couldn't be
+  saved.)" if I haven't been already. It still asks nothing, and exits with 0.
 
 ## Rules that must always hold
 
@@ -60,7 +62,8 @@ None.
 - A file is this copy's own only if it has just the bytes that this copy last left there. An earlier
   backup of the same game counts as something else.
 - The end of input says "(That couldn't be saved.)" if it's the first to find that the file can't be
-  made or read or holds something else. It doesn't retry a failed save if the file is as it was left.
+  made or read or holds something else. It doesn't retry a failed save if the file is as it was
+  left.
 - Opening a game whose file is a folder, a pipe or the like is refused as "damaged".
 - Keeping the game "anna" leaves an empty, hidden file, .anna.save.lock. The name is taken for as
   long as a copy is keeping it, even if anna.save is removed. The next save then makes that again.
@@ -103,7 +106,7 @@ None.
   exact. "Two biscuits" means at least two. A word that he doesn't know refuses the whole request.
 - In a request, Rocket is "about" from 8:28 to 8:39, unless he has run off after the ball. He's
   "gone" once he has run off, and from 8:40. Before 8:28 he's neither. Denying one asks for the
-  other, and neither names a place. That goes for "again" in an older save too.
+  other. Neither asks Norris to be on the green. That all goes for "again" in an older save too.
 - "From 8:20 to 8:24" is a span, with both ends in it. A time in words comes first, though, so "from
   eight to nine" is from 8:52. A number by itself is an hour from 1 to 12, and never minutes past.
 - No name, number or time runs across a comma. A count of biscuits that comes straight after a time

@@ -60,9 +60,9 @@ up to 20 letters, digits or hyphens, and starts with a letter. To carry on anoth
     tmp/main anna
 
 If a reply begins "(That couldn't be saved.)", play goes on, and the next line tries again under the
-name that the game already has. A first save, or one under a new name, isn't tried again if it fails.
-It changes nothing, and the reply says so and tells you what to type. One that works leaves the old
-file as it stands.
+name that the game already has. A first save, or one under a new name, isn't tried again if it
+fails. It changes nothing, and the reply says so and tells you what to type. One that works leaves
+the old file as it stands.
 
 Saving never overwrites a game that this copy didn't open or write. If anything else turns up in
 anna.save while you play, it's left alone and saves fail, so save under another name. There's one
@@ -149,9 +149,9 @@ and what came of it. He *foresees* a step when a lesson tells him that it will w
   game that passes has only rules and sights that are true of the village. That the program then
   refuses a file that fails is only tested.
 - `quit` ends the program just when there's nothing to lose or you've just been warned. Any other
-  line that isn't blank cancels the warning. It only ends it unwarned if every step has been saved
-  and the file, if there is one, has been checked and isn't marked as lost. That the mark is only
-  cleared by a save, and that you were really shown the warning, are only tested.
+  line that isn't blank cancels the warning. Unless you were warned, every step has been saved, and
+  `quit` has looked at the game's file, if it has one. That a file which is found wanting is made
+  again or warned of, and that you were really shown the warning, are only tested.
 
 The proofs take the village as it's written: its rules, its sights, how the morning starts and what
 each circumstance means. A shortcut is proved never to meet a step that's unknown or refused, and
@@ -167,8 +167,8 @@ the search for a route is proved to end. But that the whole program never crashe
 - What each circumstance means, and what he starts the morning with.
 - Which morning taught him a lesson, and how many times he has done it.
 - Reading commands. So a shortcut is only proved to end in the request as he read it, which he
-  repeats when he gets there. Telling `get the ball` from `take the ball`, which is always a single
-  step, is part of the reading.
+  repeats when he gets there. Telling `get the ball` from `take the ball` and `take the ball on the
+  lawn`, which are always a single step, is part of the reading.
 - All of the telling, including his excuses and the width of a line. `notes` lists first the lesson
   that he goes by, and typing what `steps` prints repeats the shortcut.
 - The program ends on a win, on quitting and at the end of its input.
