@@ -2,14 +2,8 @@
 # Names things and circumstances to the built program, $PROGRAM, and compares all that it prints
 # after its opening with requests.txt.
 set -e
+. "$(dirname "$0")/helpers.sh"
 expected="$(dirname "$0")/requests.txt"
-
-# Takes the lines to type, separated by semicolons.
-play() {
-  echo ===
-  echo "$1" | tr -d '\n' | tr ';' '\n' | "$PROGRAM" > out
-  sed '1,/^\[Morning/d' out
-}
 
 {
   play "go to the High Street;give Pickle a biscuit;go to the green;open the gate;
