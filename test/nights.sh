@@ -27,5 +27,13 @@ throw the ball;go to the churchyard;go to the church;deliver the sausage;" ANNA
   rm anna.save
   sit "wait;quit;save;go to the High Street;save take-2;save norris;pat Major;quit;"
   sit "wait;;quit;look;;quit;quit;"
+  echo 'Dear Miss Pym,' > anna.save
+  sit "go to the High Street;give Pickle a biscuit;go to the green;wait until 8:41;save anna;quit;
+save bob;whistle;get to the green with Rocket about by 8:20;get to the green without Rocket gone;
+get to the green without Rocket about;quit;"
 } > printed
 diff "$expected" printed
+
+# On that last night, the name "anna" was taken, so the game was kept as "bob".
+echo 'Dear Miss Pym,' | cmp - anna.save
+"$PROGRAM" bob < /dev/null | grep -qF '[Morning 2, 8:40, the green, 2 biscuits]'

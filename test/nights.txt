@@ -450,3 +450,104 @@ This game isn't saved. Type "save", or "quit" again to lose it.
 
 Norris goes back to bed. It will still be Tuesday.
 
+=== eleven-dogs
+ELEVEN DOGS, ONE MORNING
+
+It is eight o'clock on Norris's first Tuesday as postman of Nether Barking. He
+has three dog biscuits, a letter for Miss Pym at Rose Cottage, and a docket
+that has been in the tray for some time:
+
+  COLLECT one sausage, Hogg's. DELIVER to V., the church porch, BY NINE.
+
+It shouldn't take long. (Try "go to the High Street", or "help".)
+
+THE POST OFFICE
+The sorting room smells of string. The calendar says Tuesday.
+He can head for the High Street.
+[Morning 1, 8:00, the post office, 3 biscuits]
+
+THE HIGH STREET
+A war memorial, a telephone box and Hogg's the butcher's. The curtains twitch.
+Pickle the terrier is under a bench on the way to the green, simmering. Major,
+the Colonel's Alsatian, is on sentry duty on the butcher's mat.
+He can head for the post office, the butcher's or the green.
+[Morning 1, 8:02, the High Street, 3 biscuits]
+
+Pickle inspects the biscuit on both sides, like a customs officer, and waves
+him on.
+[Morning 1, 8:03, the High Street, 2 biscuits]
+
+THE GREEN
+A bandstand, a duck pond and Rose Cottage. Mill Lane starts on the far side.
+Bishop the bloodhound is asleep by the alley. Only his nose is on duty. The
+garden gate is shut.
+He can head for the High Street, the alley, the garden or Mill Lane.
+[Morning 1, 8:06, the green, 2 biscuits]
+
+Norris waits.
+8:28. Rocket the greyhound is a streak between here and Mill Lane. 'Twelve
+minutes!' shouts a boy with a stopwatch. 'Eight twenty-eight till twenty to,
+unless he sees a ball!'
+8:40. The greyhound has been led home in a blanket, and the way to Mill Lane
+is clear.
+[Morning 1, 8:41, the green, 2 biscuits]
+
+There's already a game called "anna". Try another name.
+[Morning 1, 8:41, the green, 2 biscuits]
+
+This game isn't saved. Type "save", or "quit" again to lose it.
+[Morning 1, 8:41, the green, 2 biscuits]
+
+Saved as "bob", and it will save itself from now on. To carry on another day,
+give that name when you start the program.
+[Morning 1, 8:41, the green, 2 biscuits]
+
+Norris puts down the bag, puts two fingers in his mouth and gets it over with.
+Pickle can hear a whistle anywhere in the parish, and regards it as cancelling
+all agreements.
+
+*** Cornered by Pickle the terrier (1 of the 11 dogs so far) ***
+
+The light goes odd. It is eight o'clock on Tuesday, and he has three biscuits.
+Nobody else has noticed, but Norris remembers everything. (To skip what he has
+done before, name a situation: "get to the High Street".)
+
+THE POST OFFICE
+The sorting room smells of string. The calendar says Tuesday.
+He can head for the High Street.
+[Morning 2, 8:00, the post office, 3 biscuits]
+
+'I can be on the green with Rocket about at 8:28, but I don't know how to do
+it by 8:20.'
+[Morning 2, 8:00, the post office, 3 biscuits]
+
+Norris sighs, and falls back on morning 1.
+
+'I trudged to the High Street, paid Pickle his toll, and plodded to the green.
+Then I stood about until 8:28. So here I am, on the green with Rocket about. I
+used to like dogs.'
+
+THE GREEN
+A bandstand, a duck pond and Rose Cottage. Mill Lane starts on the far side.
+Bishop the bloodhound is asleep by the alley. Only his nose is on duty. Rocket
+the greyhound is a streak between here and Mill Lane. 'Twelve minutes!' shouts
+a boy with a stopwatch. 'Eight twenty-eight till twenty to, unless he sees a
+ball!' The garden gate is shut.
+He can head for the High Street, the alley, the garden or Mill Lane.
+[Morning 2, 8:28, the green, 2 biscuits]
+
+Norris shuts his eyes, and falls back on morning 1.
+
+'I stood about until 8:40. So here I am, on the green with Rocket gone. I
+could do it in my sleep, if I ever got any.'
+
+THE GREEN
+A bandstand, a duck pond and Rose Cottage. Mill Lane starts on the far side.
+Bishop the bloodhound is asleep by the alley. Only his nose is on duty. The
+greyhound has been led home in a blanket, and the way to Mill Lane is clear.
+The garden gate is shut.
+He can head for the High Street, the alley, the garden or Mill Lane.
+[Morning 2, 8:40, the green, 2 biscuits]
+
+Norris goes back to bed. It will still be Tuesday.
+

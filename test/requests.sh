@@ -23,5 +23,12 @@ get to the green with Rocket gone;get Rocket gone;"
 go to the garden;give Duchess a biscuit;take the ball;go to the green;wait until 8:30;
 throw the ball;whistle;get to the green with Rocket gone;get to the green with Rocket about;
 whistle;get to the green with the ball and Rocket gone;"
+  play "go to the High Street;give Pickle a biscuit;go to the green;go to the High Street;whistle;
+get to 7:30;get to the farm with the ball;get to the green with three biscuits;
+get to the green by 8:05;get the sausage at the butcher's;"
+  play "wait until 8:59;go to the High Street;notes;get to the street;again;"
+  play "go to the High Street;wait 18;go to the butcher's;take the sausage;whistle;
+get to the butcher's;go to the alley;open the gate;give Tiny a biscuit;shut the gate;
+go to the green;whistle;get to the green with the sausage;again;retrace;"
 } > printed
 diff "$expected" printed
