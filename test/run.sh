@@ -5,6 +5,7 @@ walkthrough="$(dirname "$0")/walkthrough.txt"
 
 # Every dog corners him, a splice goes wrong, and the next one gets the sausage to the church.
 "$PROGRAM" < "$walkthrough" > out
+diff "$(dirname "$0")/walkthrough_printed.txt" out
 tr '\n' ' ' < out > prose
 grep -q 'same as ever, and....  Pepper looks at the sausage' prose
 grep -q 'So here I am, at the church by 9:00 with the sausage' prose

@@ -59,4 +59,5 @@ wait until 8:40
 whistle
 get to the church by nine with the sausage
 again
+dogs
 give Vesper the sausage
