@@ -714,3 +714,25 @@ test "any save that fails either mends itself, or says how things stand and what
     expect ask(game, "save {wanted}").starts_with("Saved as \"{wanted}\"")
   })
 }
+
+test "a \"save\" that's overtaken by somebody else's file says that the name is taken"
+    with scenarios {
+  set_time_limit(120s)
+  with_game(() => {
+    game = anna_in_street()
+    operation = each(1..=40)
+    (reply, meddled) = sim.pause_at_file_operation(
+      operation,
+      1s,
+      () => ask(game, "save"),
+      _ => write_file("anna.save", "Dear Miss Pym,\n"),
+    )
+
+    if operation == 40 { expect meddled is none }  // So no operation was left out.
+
+    // At the last moment, the change may be missed, and the save then goes ahead.
+    if reply.starts_with(saved_as("anna")) { return }
+    expect reply == "{not_saved}{taken("anna")}\n{in_street}\n\n"
+    expect read_file("anna.save") == "Dear Miss Pym,\n"
+  })
+}
