@@ -95,11 +95,11 @@ fn Sitting.save(edit self, typed: Text?) -> Page {
     else return @after_saving(@with_status(save_file.name_rule))
   if edit @file is some(file) and file.name == name {
     file.update(@session) catch problem {
-      return owning_up(@with_status(if problem == :taken { name_is_taken(name) } else { "" }))
+      return owning_up(@with_status(if problem == :displaced { name_is_taken(name) } else { "" }))
     }
   } else {
     @file = SaveFile.create(name, @session) catch problem {
-      if problem == :taken { return @after_saving(@with_status(name_is_taken(name))) }
+      if problem == :name_taken { return @after_saving(@with_status(name_is_taken(name))) }
       _ = @catch_up()
       return owning_up(@nothing_has_changed(name))
     }
@@ -127,16 +127,16 @@ fn Sitting.quit(edit self, was_warned: Bool) -> Page {
   claim @is_saved_or_says_so(result) and @session == old @session
   claim @has_quit == (old @has_quit or was_warned or not @has_something_to_lose())
 
-  // If he leaves unwarned, the file has just been checked, and isn't lost or short of a step.
+  // If he leaves unwarned, the file has just been read, and isn't lost or short of a step.
   claim if @has_quit and not (old @has_quit or was_warned) {
     match @file {
       some(file) =>
-        SaveFile.check called and not file.is_lost and file.session.game == @session.game
+        SaveFile.refresh called and not file.is_lost() and file.session.game == @session.game
       none => @session.game == Game.new()
     }
   }
 
-  if edit @file is some(file) { file.check() }
+  if edit @file is some(file) { file.refresh() }
   is_saved = @catch_up()
   reply = if was_warned or not @has_something_to_lose() {
     @has_quit = true
@@ -152,14 +152,14 @@ fn Sitting.quit(edit self, was_warned: Bool) -> Page {
 // Makes a missing file again. It's too late to ask anything, but a loss that's news is owned up to.
 pub fn Sitting.end_of_input(edit self) -> Page {
   edit file = @file else return Page.new()
-  is_news = not file.is_lost
-  file.check()
-  if file.is_lost and not @catch_up() and is_news { Page.of(not_saved) } else { Page.new() }
+  is_news = not file.is_lost()
+  file.refresh()
+  if file.is_lost() and not @catch_up() and is_news { Page.of(not_saved) } else { Page.new() }
 }
 
 // Every step changes the game, if only by his count of how often he has taken it.
 fn Sitting.has_something_to_lose(self) -> Bool {
-  @file?.is_lost == true or @session.game != (@file?.session.game else Game.new())
+  @file?.is_lost() == true or @session.game != (@file?.session.game else Game.new())
 }
 
 fn Sitting.with_status(self, answer: Str) -> Page {
