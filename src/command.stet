@@ -6,6 +6,13 @@ import ./situation { Condition, clock }
 import ./words { Puzzled, Words }
 
 pub type Command =
+  | play(Order)
+  | save(name: Text?)  // as it was typed, so it may not be a good one
+  | quit
+  | nothing  // a blank line, or one with just punctuation and words such as "please"
+
+// A command that's part of the game itself.
+pub type Order =
   | act(Action)
   | wait(minutes: Int)
   | skip_to(goal: List<Condition>)
@@ -13,9 +20,6 @@ pub type Command =
   | again
   | retrace
   | ask(Question)
-  | save(name: Text?)  // as it was typed, so it may not be a good one
-  | quit
-  | nothing
 
 // These take no time.
 pub table Question | aliases: Str {
@@ -35,7 +39,12 @@ pub fn parse(line: Str, context: Context) -> Command {
   var words = Words(line)
   if words.is_done() { return :nothing }
   if words.read("save") { return read_save(line) else fail words.puzzled() }
-  command = read_command(edit words, context)
+  command: Command = if words.read("quit, q, exit") {
+    :quit
+  } else {
+    :play(read_order(edit words, context))
+  }
+
   words.finish()
   command
 }
@@ -51,13 +60,12 @@ fn read_save(line: Str) -> Command? {
   :save(if name.is_empty() { none } else { name })
 }
 
-fn read_command(edit words: Words, context: Context) -> Command {
+fn read_order(edit words: Words, context: Context) -> Order {
   if words.read("look at, examine, x") { return :ask(read_looked_at(edit words)) }
   for question in Question.all {
     if words.read(question.aliases) { return :ask(question) }
   }
 
-  if words.read("quit, q, exit") { return :quit }
   if words.read("whistle, give up, restart") { return :act(:whistle) }
   if words.read("wait, wait for, z") { return read_wait(edit words, context.minute) }
   if words.read("again, g, carry on, continue") { return :again }
@@ -140,7 +148,7 @@ fn thing_to_hand(goal: [Condition], place: Place) -> Thing? {
   }
 }
 
-fn read_wait(edit words: Words, now: Int) -> Command {
+fn read_wait(edit words: Words, now: Int) -> Order {
   if words.is_done() or words.read("minute") { return :wait(1) }
   if words.read("until, till") {
     until = words.read_time() else fail words.puzzled()

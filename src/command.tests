@@ -3,16 +3,22 @@ import ./situation { Situation, dawn }
 import ./village/scenery
 import ./village/village
 
-fn in_street(line: Str) -> Command {
-  parse(line, Context { place: :street, minute: 485, dogs: [:pickle, :major] })
+fn order_in(line: Str, context: Context) -> Order {
+  :play(order) = parse(line, context) else panic("the line isn't an order")
+  order
 }
 
-fn in_alley(line: Str) -> Command {
-  parse(line, Context { place: :alley, minute: 505, dogs: [:tiny] })
+const street = Context { place: :street, minute: 485, dogs: [:pickle, :major] }
+
+fn in_street(line: Str) -> Order { order_in(line, street) }
+
+fn in_alley(line: Str) -> Order {
+  order_in(line, Context { place: :alley, minute: 505, dogs: [:tiny] })
 }
+
+test "a blank line is no command" { expect parse("  ", street) == :nothing }
 
 test in_street {
-  "  "                          => :nothing
   "examine the bench"           => :ask(:look)
   "LOOK"                        => :ask(:look)
   "Go to the butcher's."        => :act(:go(:butchers))
@@ -30,17 +36,17 @@ test in_street {
 }
 
 test "a named situation is a shortcut, and a bare place or thing is a step" {
-  errand = Command.skip_to([:at(:church), :by(540), :so(:has_sausage)])
+  errand = Order.skip_to([:at(:church), :by(540), :so(:has_sausage)])
   expect in_street("Get to the church by nine with the sausage.") == errand
   expect in_street("go to the church by nine with the sausage") == errand
   expect in_street("take the sausage to the church") == :skip_to([:so(:has_sausage), :at(:church)])
   expect in_street("get to the green") == :skip_to([:at(:green)])
   expect in_street("go to the green") == :act(:go(:green))
   expect in_street("get the ball") == :skip_to([:so(:has_ball)])
-  expect parse("get the ball", Context { place: :garden, minute: 490, dogs: [] })
+  expect order_in("get the ball", Context { place: :garden, minute: 490, dogs: [] })
     == :get_here(:ball)
   expect in_street("get the sausage") == :skip_to([:so(:has_sausage)])
-  expect parse("get the sausage", Context { place: :butchers, minute: 501, dogs: [] })
+  expect order_in("get the sausage", Context { place: :butchers, minute: 501, dogs: [] })
     == :get_here(:sausage)
 }
 
@@ -73,13 +79,14 @@ test "what's unclear is asked about, and never guessed" {
 
 test "every action can be typed as it's printed" {
   for rule in village.rules {
-    typed = parse(rule.action.command(), Context { place: rule.place, minute: 480, dogs: Dog.all })
+    typed =
+      order_in(rule.action.command(), Context { place: rule.place, minute: 480, dogs: Dog.all })
     expect typed == if rule.action == :wait { :wait(1) } else { :act(rule.action) }
   }
 }
 
-fn in_garden(line: Str) -> Command {
-  parse(line, Context { place: :garden, minute: 490, dogs: [:duchess] })
+fn in_garden(line: Str) -> Order {
+  order_in(line, Context { place: :garden, minute: 490, dogs: [:duchess] })
 }
 
 test "what's meant for Miss Pym doesn't go to her dog, or the other way round" {
@@ -111,8 +118,8 @@ test "whatever is given goes to the one who was named, or else to nobody" {
       })
 
       for line in ["give {name} {gift}", "give {gift} to {name}"] {
-        order = parse(line, context) catch _ { Command.nothing }
-        given = if order is :act(action)
+        command = parse(line, context) catch _ { Command.nothing }
+        given = if command is :play(:act(action))
             and village.rules.any(rule => rule.place == now.place and rule.action == action) {
           handover(action, now.place)
         } else {
@@ -126,11 +133,11 @@ test "whatever is given goes to the one who was named, or else to nobody" {
 }
 
 // What a line is read as, or else what he's told.
-type Reading = command(Command) | puzzled(Text)
+type Reading = order(Order) | puzzled(Text)
 
 fn reading(line: Str, context: Context) -> Reading {
-  order = parse(line, context) catch puzzled { return :puzzled(puzzled.message) }
-  :command(order)
+  order = order_in(line, context) catch puzzled { return :puzzled(puzzled.message) }
+  :order(order)
 }
 
 test "a breed means the one such dog that's there, and he's asked which if there are more" {
@@ -177,11 +184,11 @@ test "looking at what he can consult is asking for it, and anything else shows t
 }
 
 test "all that follows \"save\" is the name, just as it was typed" {
-  expect in_street(each("save", "  SAVE ", "Save.", "please save")) == :save(none)
+  expect parse(each("save", "  SAVE ", "Save.", "please save"), street) == :save(none)
   name = each("Anna", "take-2", "the", "a", "please", "my game", "../anna", "anna.", "look", "é")
-  expect in_street("save {name}") == :save(name)
-    and in_street("please save\t{name} ") == :save(name)
-  expect in_street(each("saved", "save-anna", "save,anna", "god save")) fails Puzzled { .. }
+  expect parse("save {name}", street) == :save(name)
+    and parse("please save\t{name} ", street) == :save(name)
+  expect parse(each("saved", "save-anna", "save,anna", "god save"), street) fails Puzzled { .. }
 }
 
 const taking: List<Text> = ["take", "pick up", "collect", "buy"]
@@ -211,7 +218,7 @@ test "whatever is said of where, he goes for the thing, in one step just if it's
         if (taking.has(verb) and is_where_kept(thing, preposition, spot))
             or (thing, preposition, spot) == (:ball, "on", "lawn") {
           expect got == reading("{verb} the {name}", context)
-        } else if got is :command(order) {
+        } else if got is :order(order) {
           expect order is :skip_to(goal)
             and goal[..] is [:so(fact), :at(_)]
             and fact == thing.is_carried

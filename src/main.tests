@@ -7,7 +7,7 @@ import random
 import sim
 import ./diary { random_goal }
 import ./narration
-import ./playing { random_action }
+import ./playing { obey_line, random_action }
 import ./save_format
 import ./session { Session }
 import ./situation { describe }
@@ -233,7 +233,7 @@ test "wherever he breaks off, each later reply is the same" (seed: u32) with sce
       else => random_action(session.game, edit rng).command()
     }
 
-    expected.add("{session.obey(session.read(line)).lines.join("\n")}\n\n")
+    expected.add("{obey_line(edit session, line).join("\n")}\n\n")
     lines.push(line)
   }
 

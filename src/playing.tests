@@ -2,6 +2,7 @@
 import random
 import ./game { Game }
 import ./rule { Action }
+import ./session { Session }
 import ./village/village
 
 pub const to_green: List<Action> = [:go(:street), :feed(:pickle), :go(:green)]
@@ -35,4 +36,17 @@ pub fn random_action(game: Game, edit rng: random.Rng) -> Action {
       return action
     }
   }
+}
+
+// Returns the lines of the reply. It fails if the line isn't understood.
+pub fn obey_line(edit session: Session, line: Str) -> List<Text> {
+  :play(order) = session.read(line) else panic("only a sitting deals with that line")
+  session.obey(order).lines
+}
+
+// Types orders that are separated by semicolons, and returns the last reply as one line.
+pub fn type_into(edit session: Session, orders: Str) -> ignorable Text {
+  var reply = ""
+  for line in orders.split(';') { reply = obey_line(edit session, line).join(" ") }
+  reply.words().list().join(" ")
 }

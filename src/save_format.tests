@@ -2,16 +2,15 @@ import codec
 import random
 import ./diary { random_goal }
 import ./names { Fact }
-import ./playing { random_action }
+import ./playing { random_action, type_into }
 import ./situation { clock, describe, eight }
-
-fn Session.type(edit self, commands: Str) {
-  for line in commands.split(';') { _ = @obey(@read(line)) }
-}
 
 fn sample() -> Session {
   var session = Session.new()
-  session.type("street; feed pickle; green; alley; get to the green with 2 biscuits; open gate")
+  type_into(
+    edit session,
+    "street; feed pickle; green; alley; get to the green with 2 biscuits; open gate",
+  )
   session
 }
 
@@ -26,9 +25,9 @@ test "after any line, a game reads back as it was" (seed: u32) {
   for _ in 0..60 {
     expect decode(file_of(session)) == session
     if rng.below(12) == 0 {
-      session.type("get {describe(random_goal(edit rng))}")
+      type_into(edit session, "get {describe(random_goal(edit rng))}")
     } else {
-      session.type(random_action(session.game, edit rng).command())
+      type_into(edit session, random_action(session.game, edit rng).command())
     }
   }
 }
@@ -40,7 +39,7 @@ test "every rule and every sight has a key of its own" {
 
 test "a request with the earliest or the latest time that can be typed reads back" {
   var session = Session.new()
-  session.type(each("get before 59 to one", "get after 23:59", "get after 59 past 2300"))
+  type_into(edit session, each("get before 59 to one", "get after 23:59", "get after 59 past 2300"))
   expect decode(file_of(session)) == session
 }
 
@@ -86,7 +85,7 @@ test "the fullest game is well within the size limit" {
 
 test "a game that would be refused isn't written" {
   var session = decode(forged(fullest())) else panic("it's in range")
-  session.type("whistle")
+  type_into(edit session, "whistle")
   expect encode(session) is none
 }
 
@@ -135,11 +134,11 @@ test "an older file opens, and only a morning that's recorded from its start can
   file = codec.from_hex(hex.replace("\n", "")) else panic("it isn't hex")
   var session = decode(file) else panic("it doesn't open")
   expect session.game.memory.cornered_by == [:pickle] and session.game.to_retrace == []
-  session.type(if is_at_dawn { "wait; street" } else { "wait" })
+  type_into(edit session, if is_at_dawn { "wait; street" } else { "wait" })
   expect decode(file_of(session)) == session
-  session.type("green")
+  type_into(edit session, "green")
   expect session.game.to_retrace == if is_at_dawn { [Action.wait, :go(:street)] } else { [] }
-  session.type("street; green")
+  type_into(edit session, "street; green")
   expect session.game.to_retrace == [:go(:street)]
 }
 
@@ -175,9 +174,13 @@ test "a forged game that does open can be played" (seed: u32, now: Situation, st
   saved.to_retrace =
     [Action.wait, :go(:street), :feed(:pickle), :go(:green)].first_items(rng.below(5))
   var session = decode(forged(saved)) else panic("it's in range")
-  session.type(
-    "retrace; again; steps; notes; dogs; map; bag; look; get {describe(random_goal(edit rng))}"
+  type_into(
+    edit session,
+    "retrace; again; steps; notes; dogs; map; bag; look; get {describe(random_goal(edit rng))}",
   )
-  session.type("get to {clock(eight + rng.below(61))}; wait 5; whistle; get to the street")
-  session.type("whistle; retrace; wait 70; retrace")
+  type_into(
+    edit session,
+    "get to {clock(eight + rng.below(61))}; wait 5; whistle; get to the street",
+  )
+  type_into(edit session, "whistle; retrace; wait 70; retrace")
 }

@@ -1,5 +1,5 @@
-// One game as the player knows it: takes a command, and returns the reply.
-import ./command { Command, Context, Question }
+// One game as the player knows it: takes an order, and returns the reply.
+import ./command { Command, Context, Order, Question }
 import ./excuse
 import ./game { Game }
 import ./journal
@@ -63,7 +63,7 @@ pub fn Session.reopening(self) -> Page {
 
 pub fn Session.read(self, line: Str) -> Command { command.parse(line, context_at(@game.now)) }
 
-pub fn Session.obey(edit self, order: Command) -> Page {
+pub fn Session.obey(edit self, order: Order) -> Page {
   claim obeys(old self, self, order)
 
   var page = Page.new()
@@ -79,18 +79,16 @@ pub fn Session.obey(edit self, order: Command) -> Page {
     }
     :retrace => @retrace(edit page)
     :ask(question) => @answer(edit page, question)
-    // Saving and quitting are for the sitting to deal with.
-    :save(_) | :quit | :nothing => return page
   }
 
   if not @is_won { page.say(narration.status(@game)) }
   page
 }
 
-// What each command does to the game.
-pub spec fn obeys(was: Session, now: Session, order: Command) -> Bool {
+// What each order does to the game.
+pub spec fn obeys(was: Session, now: Session, order: Order) -> Bool {
   match order {
-    :ask(_) | :save(_) | :quit | :nothing => now == was
+    :ask(_) => now == was
     :act(action) => takes_step(was, now, action)
     :wait(minutes) => now == Session { ..was, game: waited(was.game, minutes) }
     :skip_to(goal) => skips_to(was, now, goal)

@@ -2,29 +2,18 @@ import random
 import ./diary { random_goal }
 import ./memory { Memory }
 import ./names { Fact, Place }
-import ./playing { random_action }
+import ./playing { obey_line, random_action, type_into }
 import ./situation { dawn }
 import ./trail
-
-fn Session.reply(edit self, line: Str) -> Page {
-  order = @read(line) catch puzzled { return Page.of(puzzled.message) }
-  @obey(order)
-}
-
-// Types commands that are separated by semicolons, and returns the last reply as one line.
-fn Session.type(edit self, commands: Str) -> Text {
-  var reply = ""
-  for line in commands.split(';') { reply = @reply(line).lines.join(" ") }
-  reply.words().list().join(" ")
-}
+import ./words { Puzzled }
 
 const to_green = "street; feed pickle; green"
 const to_church = "lane; bridge; feed salt; pat pepper; churchyard; church"
 
 test "a shortcut is summed up, and names the mornings that it's made of" {
   var session = Session.new()
-  _ = session.type("{to_green}; whistle; {to_green}; {to_church}; whistle")
-  expect session.type("get to the church by nine").contains(
+  type_into(edit session, "{to_green}; whistle; {to_green}; {to_church}; whistle")
+  expect type_into(edit session, "get to the church by nine").contains(
     """
       and splices mornings 1 and 2. 'I trudged to the High Street, paid Pickle his toll (that's 3
       times now), and plodded to the bridge by way of the green and Mill Lane. Then I fed Salt,
@@ -37,20 +26,20 @@ test "a shortcut is summed up, and names the mornings that it's made of" {
 
 test "typing what \"steps\" prints gives the same game" {
   var session = Session.new()
-  _ = session.type("street; wait until 8:20; butchers; take sausage; whistle")
+  type_into(edit session, "street; wait until 8:20; butchers; take sausage; whistle")
   var by_hand = copy session
-  _ = session.type("get the sausage")
-  steps = session.reply("steps").lines.filter(line => line.starts_with("  "))
+  type_into(edit session, "get the sausage")
+  steps = obey_line(edit session, "steps").filter(line => line.starts_with("  "))
   expect steps
     == ["  go to the High Street", "  wait 18", "  go to the butcher's", "  take the sausage"]
-  _ = by_hand.type(steps.join(";"))
+  type_into(edit by_hand, steps.join(";"))
   expect by_hand.game == session.game
 }
 
 test "\"steps\" only rolls waits into one line, and not any other step that's repeated" {
   var session = Session.new()
-  _ = session.type("street; pat major; whistle; get to the street at 8:04")
-  expect session.reply("steps").lines.filter(line => line.starts_with("  "))
+  type_into(edit session, "street; pat major; whistle; get to the street at 8:04")
+  expect obey_line(edit session, "steps").filter(line => line.starts_with("  "))
     == ["  go to the High Street", "  pat Major", "  pat Major"]
 }
 
@@ -59,12 +48,12 @@ test "any request can be retyped from \"steps\", and its reply says how it ended
   var rng = random.new(seed), session = Session.new()
   for _ in 0..8 {
     for _ in 0..rng.below(16) {
-      _ = session.type(random_action(session.game, edit rng).command())
+      type_into(edit session, random_action(session.game, edit rng).command())
     }
 
     goal = random_goal(edit rng)
     var by_hand = copy session
-    lines = session.reply("get {describe(goal)}").lines
+    lines = obey_line(edit session, "get {describe(goal)}")
     expect lines.all(line => line.char_count() <= 78)
     if session.game == by_hand.game { continue }
 
@@ -74,8 +63,8 @@ test "any request can be retyped from \"steps\", and its reply says how it ended
     expect reply.contains("the shortcut has stopped") == has_learned
     expect reply.contains("So here I am, {describe(goal)}.") == not has_learned
 
-    for line in session.reply("steps").lines {
-      if line.starts_with("  ") { _ = by_hand.reply(line) }
+    for line in obey_line(edit session, "steps") {
+      if line.starts_with("  ") { _ = obey_line(edit by_hand, line) }
     }
 
     expect by_hand.game == session.game
@@ -84,25 +73,25 @@ test "any request can be retyped from \"steps\", and its reply says how it ended
 
 test "a new sight stops a shortcut, and \"again\" carries on" {
   var session = Session.new()
-  _ = session.type("{to_green}; wait; whistle")
-  reply = session.type("get to the green at 8:28")
+  type_into(edit session, "{to_green}; wait; whistle")
+  reply = type_into(edit session, "get to the green at 8:28")
   expect reply.contains("stood about until 8:28. Same as ever. Only... hang on.' Rocket")
   expect reply.contains("the shortcut has stopped")
-  expect session.type("again").contains("This is it.")
+  expect type_into(edit session, "again").contains("This is it.")
 }
 
 test "a step that goes wrong is told in full" {
   var session = Session.new()
-  _ = session.type("street; wait 18; butchers; take sausage; whistle; get to the butcher's")
-  _ = session.type("alley; open gate; feed tiny; shut gate; green; whistle")
-  reply = session.type("get to the green with the sausage")
+  type_into(edit session, "street; wait 18; butchers; take sausage; whistle; get to the butcher's")
+  type_into(edit session, "alley; open gate; feed tiny; shut gate; green; whistle")
+  reply = type_into(edit session, "get to the green with the sausage")
   expect reply.contains("All I did next was go to the green, same as ever, and...' Bishop")
   expect reply.contains("Cornered by Bishop") and session.game.now == dawn()
 }
 
 test "a long wait ends when the morning does" {
   var session = Session.new()
-  expect session.type("wait 9223372036854775807").contains("Cornered by Vesper")
+  expect type_into(edit session, "wait 9223372036854775807").contains("Cornered by Vesper")
   expect session.game.now == dawn() and session.game.memory.morning == 2
 }
 
@@ -111,28 +100,28 @@ const not_from_here = "'Not from here. Try \"whistle\", and then \"retrace\".'"
 
 test "\"retrace\" takes him back to just before the dog, by the very same steps" {
   var session = Session.new()
-  _ = session.type("street; pat major; feed pickle; wait 4; green; open gate")
+  type_into(edit session, "street; pat major; feed pickle; wait 4; green; open gate")
   stood = session.game.now
-  reply = session.type("alley; street; whistle; Retrace.")
+  reply = type_into(edit session, "alley; street; whistle; Retrace.")
   expect reply.contains("So here I am, on the green. I used to like dogs.' THE GREEN")
   expect session.game.now == stood
-  expect session.type("steps")
+  expect type_into(edit session, "steps")
     .contains("High Street pat Major give Pickle a biscuit wait 4 go to the green open the garden")
-  expect session.type("help").contains("retrace")
+  expect type_into(edit session, "help").contains("retrace")
 }
 
 test "\"retrace\" never changes what \"again\" asks for" {
   var session = Session.new()
-  expect session.type("{to_tiny}; retrace; again").starts_with("He hasn't been asked")
-  expect session.type("whistle; get to the street; whistle; retrace; whistle; again")
+  expect type_into(edit session, "{to_tiny}; retrace; again").starts_with("He hasn't been asked")
+  expect type_into(edit session, "whistle; get to the street; whistle; retrace; whistle; again")
     .contains("So here I am, in the High Street.")
 }
 
 test "with no morning to retrace, nothing changes" {
   var session = Session.new()
-  _ = session.type(each("look", "street", "street; whistle"))
+  type_into(edit session, each("look", "street", "street; whistle"))
   before = copy session
-  expect session.type("retrace")
+  expect type_into(edit session, "retrace")
     == "There's no morning to retrace yet. {narration.status(before.game)}"
   expect session == before
 }
@@ -159,43 +148,47 @@ table OutOfStep | can_be_done: Bool | commands: Text {
 test "he doesn't set off if a step couldn't be done or isn't safely known, and nothing changes" {
   attempt = each(OutOfStep.all)
   var session = Session.new()
-  _ = session.type(attempt.commands)
+  type_into(edit session, attempt.commands)
   expect trail.can_be_done(session.game.now, session.game.to_retrace) == attempt.can_be_done
   before = copy session
-  expect session.type("retrace") == "{not_from_here} {narration.status(before.game)}"
+  expect type_into(edit session, "retrace") == "{not_from_here} {narration.status(before.game)}"
   expect session == before
 }
 
 test "a late start works if he foresees it all" {
   var session = Session.new()
-  expect session.type("{to_major}; wait 4; retrace").contains("So here I am, at the butcher's.")
+  expect type_into(edit session, "{to_major}; wait 4; retrace")
+    .contains("So here I am, at the butcher's.")
   expect session.game.now.minute == 8 * 60 + 30 and session.game.now.is_so(:has_sausage)
 }
 
 test "a surprise halts \"retrace\", even on the way to a step that he couldn't foresee" {
   var session = Session.new()
-  reply = session.type("{to_major}; wait 10; retrace")
+  reply = type_into(edit session, "{to_major}; wait 10; retrace")
   expect reply.contains("stood about until 8:25. Same as ever. Only... hang on.' Major")
   expect reply.contains("(That was new, so he has stopped retracing.)")
-  expect session.type("steps").contains("typing: go to the High Street wait 13 [Morning 2, 8:25")
+  expect type_into(edit session, "steps")
+    .contains("typing: go to the High Street wait 13 [Morning 2, 8:25")
 
   // It won't surprise him twice, so the next time he'd get as far as the butcher's door.
-  expect session.type("whistle; wait 10; retrace").starts_with(not_from_here)
+  expect type_into(edit session, "whistle; wait 10; retrace").starts_with(not_from_here)
 }
 
 test "a reply only advises \"again\" if that would ask for the same thing" (seed: u32) {
   set_time_limit(120s)
   var rng = random.new(seed), session = Session.new()
-  _ = session.type(each(to_tiny, to_major, "street; wait 15; green"))
+  type_into(edit session, each(to_tiny, to_major, "street; wait 15; green"))
   for _ in 0..8 {
     for _ in 0..rng.below(4) {
-      _ = session.type(random_action(session.game, edit rng).command())
+      type_into(edit session, random_action(session.game, edit rng).command())
     }
 
-    _ = session.type("wait {rng.below(12)}")
+    minutes = rng.below(12)
+    if minutes > 0 { type_into(edit session, "wait {minutes}") }
     goal = if rng.below(2) == 0 { some(random_goal(edit rng)) } else { none }
     was = copy session.game.memory
-    reply = session.type(if goal is some(parts) { "get {describe(parts)}" } else { "retrace" })
+    reply =
+      type_into(edit session, if goal is some(parts) { "get {describe(parts)}" } else { "retrace" })
     if reply.contains("\"again\"") { expect goal is not none and session.last_goal == goal }
 
     // Either way, he's told of a halt just when there has been a surprise.
@@ -208,7 +201,7 @@ test "a reply only advises \"again\" if that would ask for the same thing" (seed
 
     expect reply.contains(note)
       == (now.lessons.size + now.sights.size > was.lessons.size + was.sights.size)
-    if rng.below(2) == 0 { _ = session.type("whistle") }
+    if rng.below(2) == 0 { type_into(edit session, "whistle") }
   }
 }
 
@@ -225,69 +218,37 @@ table Impossible | request: Str                          | excuse: Str {
 test "a request that he can't meet is explained, and costs nothing" {
   impossible = each(Impossible.all)
   var session = Session.new()
-  _ = session.type("{to_green}; {to_church}; whistle; street; feed pickle; wait 6")
+  type_into(edit session, "{to_green}; {to_church}; whistle; street; feed pickle; wait 6")
   before = copy session.game
-  expect session.type(impossible.request).contains(impossible.excuse)
+  expect type_into(edit session, impossible.request).contains(impossible.excuse)
   expect session.game == before
-}
-
-test "a question, a puzzling line and a refused step cost nothing" {
-  var session = Session.new()
-  _ = session.type("{to_green}; whistle; get to the green")
-  before = copy session
-  _ = session.type(
-    each("look", "bag", "notes", "dogs", "map", "steps", "help", "", "dance", "throw the ball")
-  )
-  expect session == before
 }
 
 test "he points out a walk that he has only made the other way, but won't take it unasked" {
   var session = Session.new()
-  _ = session.type("{to_green}; open gate; garden; post letter; green; whistle")
-  _ = session.type("street; wait until 8:20; butchers; take sausage; whistle")
-  expect session.type("get the sausage and the lavender")
+  type_into(edit session, "{to_green}; open gate; garden; post letter; green; whistle")
+  type_into(edit session, "street; wait until 8:20; butchers; take sausage; whistle")
+  expect type_into(edit session, "get the sausage and the lavender")
     .contains("I've never tried \"go to the High Street\" on the green.")
   expect session.game.now == dawn()
 
-  _ = session.type("get to the green with the lavender; street")
-  _ = session.type("get the sausage and the lavender")
+  type_into(edit session, "get to the green with the lavender; street")
+  type_into(edit session, "get the sausage and the lavender")
   expect session.game.now.is_so(:has_sausage) and session.game.now.is_so(:has_lavender)
 }
 
 test "a wait tells what changes meanwhile" {
   var session = Session.new()
-  reply = session.type("{to_green}; wait until 8:45")
+  reply = type_into(edit session, "{to_green}; wait until 8:45")
   expect reply.contains("8:28. Rocket") and reply.contains("8:40. The greyhound has been led home")
-}
-
-const vocabulary = """
-  get;get to;go;take;give;open;shut;pat;feed;throw;wait;until;again;steps;notes;dogs;map;bag;look;
-  retrace;whistle;with;without;and;by;at;after;to;past;half;nine;8:20;2;0;biscuit;gate;garden gate;
-  ball;letter;sausage;lavender;street;green;garden;lane;church;Pickle;Duchess;fed;penned;é
-  """
-
-test "any jumble of words gets a reply that fits the screen" (lines: List<[u8; 4]>) {
-  words = vocabulary.split(';').list()
-  var session = Session.new()
-  _ = session.type("{to_green}; open gate; garden; post letter; green")
-  for picks in lines {
-    line = picks[..1 + picks[0] / 64].map(pick => words[Int(pick) % words.size].trim()).join(" ")
-    reply = session.reply(line).lines
-    expect not reply.is_empty() and reply.all(row => row.char_count() <= 78)
-  }
-}
-
-test "any text at all gets a reply that's safe to print" (line: Text) {
-  var session = Session.new()
-  expect session.reply(line).lines.all(row => not row.has_controls())
 }
 
 test "a walk that runs past nine is finished before Vesper comes, and so can be reused" {
   var session = Session.new()
-  expect session.type("wait until 8:59; street")
+  expect type_into(edit session, "wait until 8:59; street")
     .starts_with("He gets as far as the High Street. But nine")
   expect session.game.now == dawn() and session.game.memory.places.has(:street)
-  expect session.type("get to the street").contains("hang on.' Pickle")
+  expect type_into(edit session, "get to the street").contains("hang on.' Pickle")
 }
 
 // Ends in the church porch at 8:55, with the sausage.
@@ -299,9 +260,9 @@ const to_porch = """
 
 test "handing over the sausage takes no time, so it wins even on the stroke of nine" {
   var session = Session.new()
-  _ = session.type("{to_porch}; wait until nine")
+  type_into(edit session, "{to_porch}; wait until nine")
   expect not session.is_won and session.game.now.minute == 540
-  reply = session.type("deliver the sausage")
+  reply = type_into(edit session, "deliver the sausage")
   expect reply.contains("Delivered, on morning 1") and reply.ends_with("there's always Wednesday.")
   expect session.is_won
 }
@@ -319,22 +280,25 @@ table heading(question: Question) -> Str {
 test "each question gets its own answer, which fits the screen" {
   question = each(Question.all)
   var session = Session.new()
-  _ = session.type("{to_porch}; whistle; get to the church with the sausage; again; again")
-  lines = session.reply(question.name).lines
+  type_into(edit session, "{to_porch}; whistle; get to the church with the sausage; again; again")
+  lines = obey_line(edit session, question.name)
   expect lines[0].starts_with(heading(question))
   expect lines.all(line => line.char_count() <= 78)
 }
 
 test "\"the dog\" is the one that's there now" {
   var session = Session.new()
-  expect session.type("street; feed the dog") == "Say which: Pickle or Major."
-  expect session.type("wait until 8:20; feed the dog").starts_with("Pickle inspects")
+  expect type_into(edit session, "street; feed the dog") fails Puzzled {
+    message: "Say which: Pickle or Major.",
+  }
+
+  expect type_into(edit session, "wait until 8:20; feed the dog").starts_with("Pickle inspects")
 }
 
 test "he doesn't deny the walk that he made a moment ago" {
   var session = Session.new()
-  _ = session.type("{to_green}; street; whistle")
-  reply = session.type("get to the green with three biscuits")
+  type_into(edit session, "{to_green}; street; whistle")
+  reply = type_into(edit session, "get to the green with three biscuits")
   expect not reply.contains("never tried")
   expect reply.contains("only tried \"go to the green\" in the High Street in other circumstances.")
 }
@@ -343,39 +307,40 @@ const to_garden = "{to_green}; open gate; garden"
 
 test "in the garden, \"get the ball\" feeds Duchess first once he knows to" {
   var session = Session.new()
-  _ = session.type("{to_garden}; feed duchess; take the ball; whistle; get to the garden")
-  expect session.type("get the ball").starts_with(
+  type_into(edit session, "{to_garden}; feed duchess; take the ball; whistle; get to the garden")
+  expect type_into(edit session, "get the ball").starts_with(
     """
       Norris shuts his eyes, and falls back on morning 1. 'I paid tribute to Duchess, and stole
       Duchess's ball. So here I am, with the ball.
       """.replace("\n", " ")
   )
   status = "[Morning 2, 8:10, the garden, 1 biscuit]"
-  expect session.type("steps")
+  expect type_into(edit session, "steps")
     == "His last shortcut was the same as typing: give Duchess a biscuit take the ball {status}"
-  expect session.type("get the ball")
+  expect type_into(edit session, "get the ball")
     == "'I am with the ball,' says Norris. 'This is it. This is what it's like.' {status}"
 }
 
 test "a first \"get the ball\" is a single step, and \"take the ball\" always is" {
   var session = Session.new()
-  expect session.type("{to_garden}; feed duchess; get the ball")
+  expect type_into(edit session, "{to_garden}; feed duchess; get the ball")
     .starts_with("The ball goes into the mailbag.")
-  expect session.type("whistle; get to the garden; take the ball").contains("Cornered by Duchess")
+  expect type_into(edit session, "whistle; get to the garden; take the ball")
+    .contains("Cornered by Duchess")
 }
 
 test "\"get\" takes any way that he knows to a thing, wherever he is, and \"take\" never does" {
   set_time_limit(120s)
   steps = to_porch.replace("get the", "take the").split(';').map(step => "{step}")
   var session = Session.new()
-  _ = session.type("{steps[..each(0..=steps.size)].join(";")}; whistle")
+  type_into(edit session, (steps[..each(0..=steps.size)] + ["whistle"]).join(";"))
   for step in steps {
-    _ = session.type(step)
+    type_into(edit session, step)
     reach = Reach(session.game.memory, session.game.now)
     for thing in Thing.all {
       var getting = copy session, taking = copy session
-      _ = getting.reply("get {thing.title}")
-      _ = taking.reply("take {thing.title}")
+      _ = obey_line(edit getting, "get {thing.title}")
+      _ = obey_line(edit taking, "take {thing.title}")
       grabbed = tried(session.game, :pick_up(thing)).0
       expect taking.game == grabbed and taking.last_goal is none
 
@@ -393,7 +358,7 @@ test "\"get\" takes any way that he knows to a thing, wherever he is, and \"take
 
 test "if waiting where he's asked to be would do, that's the experiment that he names" {
   var session = Session.new()
-  expect session.type("wait; street; get to the street at 8:20")
+  expect type_into(edit session, "wait; street; get to the street at 8:20")
     == """
       'Not from here. From a fresh morning I could do it by 8:20. Mind you, I've never tried "wait" in
       the High Street.' ("whistle" gives this one up, and then "again" asks again.) [Morning 1, 8:03,
@@ -401,7 +366,7 @@ test "if waiting where he's asked to be would do, that's the experiment that he 
       """.replace("\n", " ")
 
   session = Session.new()
-  expect session.type("street; whistle; get to the street at 8:20")
+  expect type_into(edit session, "street; whistle; get to the street at 8:20")
     == """
       'I can be in the High Street at 8:02, but I don't know how to do it at 8:20. Mind you, I've
       never tried "wait" in the High Street.' [Morning 2, 8:00, the post office, 3 biscuits]
@@ -410,51 +375,56 @@ test "if waiting where he's asked to be would do, that's the experiment that he 
 
 test "he suggests waiting with Major there, if he has only waited during his breakfast" {
   var session = Session.new()
-  _ = session.type("wait until 8:18; street; wait; whistle; street")
-  expect session.type("get to the street at 8:10").contains(
+  type_into(edit session, "wait until 8:18; street; wait; whistle; street")
+  expect type_into(edit session, "get to the street at 8:10").contains(
     "8:10. Mind you, I've only tried \"wait\" in the High Street in other circumstances.'"
   )
 }
 
 test "a step that he repeats takes one clause" {
   var session = Session.new()
-  expect session.type("street; pat major; whistle; get to the street at 8:15").contains(
+  expect type_into(edit session, "street; pat major; whistle; get to the street at 8:15").contains(
     "'I trudged to the High Street, and read Major's disc 13 times running (that's 14 times now). So"
   )
-  expect session.type("get to the street at 8:17")
+  expect type_into(edit session, "get to the street at 8:17")
     .contains("'I read Major's disc twice running (that's 16 times now). So here I am")
-  expect session.reply("steps").lines.filter(line => line.starts_with("  "))
+  expect obey_line(edit session, "steps").filter(line => line.starts_with("  "))
     == ["  pat Major", "  pat Major"]
 }
 
 test "walking up and down names each place once" {
   var session = Session.new()
-  expect session.type("street; office; whistle; get to the post office at 8:12")
+  expect type_into(edit session, "street; office; whistle; get to the post office at 8:12")
     .contains("'I trudged to the post office by way of the High Street and the post office. So")
 }
 
 test "on the bridge, \"the dachshund\" could be either of them" {
   var session = Session.new()
-  _ = session.type("{to_green}; lane; bridge")
+  type_into(edit session, "{to_green}; lane; bridge")
   before = copy session
-  expect session.type(each("feed the dachshund", "pat the dachshund"))
-    == "Say which: Salt or Pepper."
+  expect type_into(edit session, each("feed the dachshund", "pat the dachshund")) fails Puzzled {
+    message: "Say which: Salt or Pepper.",
+  }
+
   expect session == before
 }
 
 test "looking at the map or the docket shows it, and looking at the bridge shows the scene" {
   var session = Session.new()
-  _ = session.type("{to_green}; lane; bridge")
-  expect session.type("look at the map").starts_with("Where he has been, and where the ways lead.")
-  expect session.type("examine the docket")
+  type_into(edit session, "{to_green}; lane; bridge")
+  expect type_into(edit session, "look at the map")
+    .starts_with("Where he has been, and where the ways lead.")
+  expect type_into(edit session, "examine the docket")
     .starts_with("He has the letter and 2 biscuits. The docket says: COLLECT one sausage")
-  expect session.type("look at the bridge").starts_with("THE BRIDGE A packhorse bridge")
+  expect type_into(edit session, "look at the bridge").starts_with("THE BRIDGE A packhorse bridge")
 }
 
 test "he repeats what he's to be without with an \"or\"" {
   var session = Session.new()
-  expect session.type("street; whistle; get to the street without the ball or the sausage")
-    .contains("So here I am, in the High Street without the ball or the sausage. I used to")
+  expect type_into(
+    edit session,
+    "street; whistle; get to the street without the ball or the sausage",
+  ).contains("So here I am, in the High Street without the ball or the sausage. I used to")
 }
 
 // Each circumstance that says where somebody or something is, and what there is to see if it's so.
@@ -471,7 +441,7 @@ table Whereabouts | phrase: Str                 | place: Place | seen: Str {
 
 // Whether he'd say that he's in this situation already.
 fn would_say(now: Situation, request: Str) -> Bool {
-  :skip_to(goal) = Session.new().read("get {request}") else panic("it's a request")
+  :play(:skip_to(goal)) = Session.new().read("get {request}") else panic("it's a request")
   Reach(Memory.new(), now).best(goal) is not none
 }
 

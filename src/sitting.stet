@@ -37,16 +37,21 @@ pub fn Sitting.reply(edit self, line: Str) -> Page {
     @session == old @session and @has_quit == old @has_quit
   }
 
-  claim if (old @session).read(line) returns order { obeys(old @session, @session, order) }
+  claim if (old @session).read(line) returns command {
+    match command {
+      :play(order) => obeys(old @session, @session, order)
+      :save(_) | :quit | :nothing => @session == old @session
+    }
+  }
 
   // Either all of the game is in its file, if it has one, or the reply begins by saying that it
   // isn't.
   claim result.lines.is_empty() or @is_saved_or_says_so(result)
 
   // Only a quit ends the sitting, and it does unless it would lose something with no warning.
-  claim if (old @session).read(line) returns order {
+  claim if (old @session).read(line) returns command {
     @has_quit
-      == (old @has_quit or (order == :quit and (old @is_warned or not @has_something_to_lose())))
+      == (old @has_quit or (command == :quit and (old @is_warned or not @has_something_to_lose())))
   }
 
   // A warning comes from a quit, and only lasts over blank lines.
@@ -73,8 +78,9 @@ fn Draft.finished(take self) -> Page {
 fn Sitting.draft_reply(edit self, line: Str) -> Draft {
   was_warned = @is_warned
   if not line.is_blank() { @is_warned = false }
-  order = @session.read(line) catch puzzled { return @after_saving(Page.of(puzzled.message)) }
-  match order {
+  command = @session.read(line) catch puzzled { return @after_saving(Page.of(puzzled.message)) }
+  match command {
+    :play(order) => @after_saving(@session.obey(order))
     :save(typed) => @save(typed)
     :quit => @quit(was_warned)
     :nothing => {
@@ -82,7 +88,6 @@ fn Sitting.draft_reply(edit self, line: Str) -> Draft {
       _ = @catch_up()
       Draft { page: Page.new(), needs_notice: false }
     }
-    else => @after_saving(@session.obey(order))
   }
 }
 
