@@ -70,43 +70,49 @@ fn read_order(edit words: Words, context: Context) -> Order {
   if words.read("wait, wait for, z") { return read_wait(edit words, context.minute) }
   if words.read("again, g, carry on, continue") { return :again }
   if words.read("retrace") { return :retrace }
-  if words.read("get, fetch, reach, skip, be") {
-    goal = read_wanted(edit words)
-    return if thing_to_hand(goal, context.place) is some(thing) {
-      :get_here(thing)
-    } else {
-      :skip_to(goal)
-    }
-  }
-
-  // These are single steps, unless there's more to them, as in "take the sausage to the church".
-  if words.read("go, go back, walk, enter") {
-    goal = request.read_goal(edit words)
-    return if goal[..] is [:at(place)] { :act(:go(place)) } else { :skip_to(goal) }
-  }
-
-  if words.read("take, pick up, collect, buy") {
-    var ahead = copy words
-    thing = ahead.read_thing() else fail ahead.puzzled()
-    while ahead.read(where_kept(thing)) {}
-    if not ahead.is_done() { return :skip_to(read_wanted(edit words)) }
-    words = ahead
-    return :act(:pick_up(thing))
-  }
-
+  if words.read("get, fetch, reach, skip, be") { return read_getting(edit words, context.place) }
+  if words.read("take, pick up, collect, buy") { return read_taking(edit words) }
+  if words.read("go, go back, walk, enter") { return read_going(edit words) }
   if words.read_place() is some(place) { return :act(:go(place)) }
   :act(read_handling(edit words, context))
 }
 
-// What follows "get" or "take". If it begins with "the ball on the lawn", that's the ball itself.
-fn read_wanted(edit words: Words) -> List<Condition> {
-  var ahead = copy words
-  if not (ahead.read_thing() == :ball and ahead.read("on lawn")) {
-    return request.read_goal(edit words)
-  }
+// It's a single step, unless there's more to it than a place.
+fn read_going(edit words: Words) -> Order {
+  goal = request.read_goal(edit words)
+  if goal[..] is [:at(place)] { :act(:go(place)) } else { :skip_to(goal) }
+}
 
-  words = ahead
-  request.read_goal(edit words, [:so(:has_ball)])
+fn read_getting(edit words: Words, place: Place) -> Order {
+  goal = read_wanted(edit words)
+  if thing_to_hand(goal, place) is some(thing) { :get_here(thing) } else { :skip_to(goal) }
+}
+
+// It's a single step, unless there's more to it, as in "take the sausage to the church".
+fn read_taking(edit words: Words) -> Order {
+  if not words.is_next(Words.read_thing) { fail words.puzzled() }
+  thing = words.attempt(just_a_thing) else return :skip_to(read_wanted(edit words))
+  :act(:pick_up(thing))
+}
+
+// A thing, if the rest of the line only says where it's kept.
+fn just_a_thing(edit words: Words) -> Thing? {
+  thing = try words.read_thing()
+  phrases = where_kept(thing)
+  while words.read(phrases) {}
+  if words.is_done() { thing } else { none }
+}
+
+// The request that follows "get" or "take".
+fn read_wanted(edit words: Words) -> List<Condition> {
+  thing = words.attempt(ball_where_it_lies) else return request.read_goal(edit words)
+  request.read_goal(edit words, [:so(thing.is_carried)])
+}
+
+// Straight after the verb, "the ball on the lawn" is the ball itself. `read_goal` would take it for
+// the circumstance that the ball is lying there.
+fn ball_where_it_lies(edit words: Words) -> Thing? {
+  if words.read_thing() == :ball and words.read("on lawn") { :ball } else { none }
 }
 
 // The ways to say where a thing is kept, separated by commas.

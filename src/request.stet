@@ -66,7 +66,7 @@ fn read_where_or_when(edit words: Words) -> List<Condition>? {
   if words.read("after") { return read_span(edit words, read_time(edit words) + 1) }
 
   // "The garden" is a place, but "the garden gate" isn't.
-  if words.is_at_gate() { return none }
+  if words.is_next(Words.read_gate) { return none }
 
   has_preposition = words.read("to, back to, at, in, into, on")
   if words.read_place() is some(place) { return [:at(place)] }
@@ -77,7 +77,8 @@ fn read_where_or_when(edit words: Words) -> List<Condition>? {
 
 // It may have an end, as in "from 8:20 to 8:24".
 fn read_span(edit words: Words, first: Int) -> List<Condition> {
-  if not words.is_at_end_of_span() { return [:from(first)] }
+  has_end = words.is_next((edit ahead) => if ahead.read("to") { ahead.read_time() } else { none })
+  if not has_end { return [:from(first)] }
   words.read("to")
   [:from(first), :by(read_time(edit words))]
 }

@@ -47,6 +47,23 @@ pub fn Words.finish(self) {
   if not @is_done() { fail @puzzled() }
 }
 
+// Returns what `read` finds. If that's none, it goes back to where it was.
+pub fn Words.attempt<T>(edit self, read: fn(edit Words) -> T?) -> T? {
+  start = @at
+  found = read(edit self)
+  if found is none { @at = start }
+  found
+}
+
+// Whether `read` would find something, without moving on. Both of these wind back, since copying
+// the words would make a long line take quadratic time.
+pub fn Words.is_next<T>(edit self, read: fn(edit Words) -> T?) -> Bool {
+  start = @at
+  found = read(edit self)
+  @at = start
+  found is not none
+}
+
 // Reads the longest of these phrases, which are separated by commas.
 pub fn Words.read(edit self, phrases: Str) -> ignorable Bool {
   size = @size_of_longest(phrases)
@@ -95,14 +112,6 @@ pub fn Words.read_gate(edit self) -> Gate? {
   }
 
   none
-}
-
-// Looks ahead without moving on.
-pub fn Words.is_at_gate(edit self) -> Bool {
-  start = @at
-  is_gate = @read_gate() is not none
-  @at = start
-  is_gate
 }
 
 pub fn Words.read_thing(edit self) -> Thing? {
@@ -154,18 +163,9 @@ fn digits(word: Str) -> Int? { Int.of(try word.to_u64()) }
 
 // Returns minutes after midnight, for "8:40", "nine o'clock", "ten to nine", "half past" and so on.
 pub fn Words.read_time(edit self) -> Int? {
-  start = @at
-  time = @read_clock_face() else @read_offset_time() else @read_hour_first()
-  if time is none { @at = start } else { @read("am, sharp") }
+  time = try (@read_clock_face() else @attempt(offset_time) else @attempt(time_with_hour_first))
+  @read("am, sharp")
   time
-}
-
-// Looks ahead for the likes of "to 8:24", without moving on.
-pub fn Words.is_at_end_of_span(edit self) -> Bool {
-  start = @at
-  is_end = @read("to") and @read_time() is not none
-  @at = start
-  is_end
 }
 
 // "8:40", "8.40", "0840" or "9am".
@@ -183,42 +183,41 @@ fn Words.read_clock_face(edit self) -> Int? {
   time
 }
 
+// The next three may move on and find nothing, so they're only called within `attempt`.
+
 // "Ten to nine" or "half past". With no hour, it's between eight and nine.
-fn Words.read_offset_time(edit self) -> Int? {
-  start = @at
-  minutes = if @read("half") { 30 } else if @read("quarter") { 15 } else { try @read_number() }
-  @read_on("minutes, minute")
-  if minutes < 60 {
-    if @read_on("past") { return (@read_hour_on() else eight) + minutes }
-    if @read_on("to")
-        and (if @is_at_pause() { some(nine) } else { @read_hour_on() }) is some(hour) {
-      return hour - minutes
-    }
+fn offset_time(edit words: Words) -> Int? {
+  minutes = if words.read("half") {
+    30
+  } else if words.read("quarter") {
+    15
+  } else {
+    try words.read_number()
   }
 
-  @at = start
-  none
+  words.read_on("minutes, minute")
+  if minutes >= 60 { return none }
+  if words.read_on("past") { return (words.attempt(whole_hour) else eight) + minutes }
+  if not words.read_on("to") { return none }
+  hour = if words.is_at_pause() { nine } else { try whole_hour(edit words) }
+  hour - minutes
 }
 
 // A time that's on the hour, with no pause before it.
-fn Words.read_hour_on(edit self) -> Int? {
-  if @is_at_pause() { return none }
-  start = @at
-  if (@read_clock_face() else spoken_time(try @read_number(), 0)) is some(time) and time % 60 == 0 {
-    @read("oclock")
-    return time
-  }
-
-  @at = start
-  none
+fn whole_hour(edit words: Words) -> Int? {
+  if words.is_at_pause() { return none }
+  time = try (words.read_clock_face() else spoken_time(try words.read_number(), 0))
+  if time % 60 != 0 { return none }
+  words.read("oclock")
+  time
 }
 
 // "Nine", "nine o'clock", "eight forty" or "eight oh five".
-fn Words.read_hour_first(edit self) -> Int? {
-  hour = try @read_number()
-  if @read("oclock") { return spoken_time(hour, 0) }
-  @read_on("oh")
-  spoken_time(hour, @read_number_on() else 0)
+fn time_with_hour_first(edit words: Words) -> Int? {
+  hour = try words.read_number()
+  if words.read("oclock") { return spoken_time(hour, 0) }
+  words.read_on("oh")
+  spoken_time(hour, words.read_number_on() else 0)
 }
 
 // Whoever says "twenty" means minutes, and not eight in the evening.

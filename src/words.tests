@@ -85,3 +85,11 @@ test "a number by itself is a time only if it's on a clock's face" {
   time = if 1 <= number <= 12 { "{number}:00" } else { "no time" }
   expect time_in("{number}") == time and time_in(in_words(number)) == time
 }
+
+test "looking ahead never moves on, and an attempt only does if it finds something" {
+  var words = Words("to the ball")
+  expect words.attempt((edit ahead) => if ahead.read("to") { ahead.read_place() } else { none })
+    is none
+  expect words.read("to") and words.is_next(Words.read_thing)
+  expect words.attempt(Words.read_thing) == :ball and words.is_done()
+}
