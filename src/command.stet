@@ -1,8 +1,9 @@
 // Turns a typed line into a command.
-import ./names { Dog, Gate, Place, Thing }
+import ./names { Dog, Gate, Home, Place, Thing }
 import ./request
 import ./rule { Action }
 import ./situation { Condition, clock }
+import ./village/village
 import ./words { Puzzled, Words }
 
 pub type Command =
@@ -83,9 +84,11 @@ fn read_going(edit words: Words) -> Order {
   if goal[..] is [:at(place)] { :act(:go(place)) } else { :skip_to(goal) }
 }
 
+// It's a request, unless all that he's asked for is the thing that's kept here.
 fn read_getting(edit words: Words, place: Place) -> Order {
   goal = read_wanted(edit words)
-  if thing_to_hand(goal, place) is some(thing) { :get_here(thing) } else { :skip_to(goal) }
+  home = Home.all.first_where(home => home.place == place) else return :skip_to(goal)
+  if goal == [:so(home.thing.is_carried)] { :get_here(home.thing) } else { :skip_to(goal) }
 }
 
 // It's a single step, unless there's more to it, as in "take the sausage to the church".
@@ -98,9 +101,22 @@ fn read_taking(edit words: Words) -> Order {
 // A thing, if the rest of the line only says where it's kept.
 fn just_a_thing(edit words: Words) -> Thing? {
   thing = try words.read_thing()
-  phrases = where_kept(thing)
-  while words.read(phrases) {}
+  if Home.all.first_where(home => home.thing == thing) is some(home) {
+    phrases = ways_to_say(home)
+    while words.read(phrases) {}
+  }
+
   if words.is_done() { thing } else { none }
+}
+
+// Such as "on lawn" and "from garden", separated by commas.
+fn ways_to_say(home: Home) -> Text {
+  var phrases = "on {home.spot}, from {home.spot}"
+  for word in home.prepositions.split(',') {
+    for alias in home.place.aliases.split(',') { phrases.add(", {word} {alias}") }
+  }
+
+  phrases
 }
 
 // The request that follows "get" or "take".
@@ -112,20 +128,7 @@ fn read_wanted(edit words: Words) -> List<Condition> {
 // Straight after the verb, "the ball on the lawn" is the ball itself. `read_goal` would take it for
 // the circumstance that the ball is lying there.
 fn ball_where_it_lies(edit words: Words) -> Thing? {
-  if words.read_thing() == :ball and words.read("on lawn") { :ball } else { none }
-}
-
-// The ways to say where a thing is kept, separated by commas.
-fn where_kept(thing: Thing) -> Text {
-  match thing {
-    :ball => "on lawn, from lawn, {phrases_for(["in", "from"], :garden)}"
-    :sausage => "on counter, from counter, {phrases_for(["at", "in", "from"], :butchers)}"
-    :letter | :lavender => ""
-  }
-}
-
-fn phrases_for(prepositions: [Text], place: Place) -> Text {
-  prepositions.flat_map(word => place.aliases.split(',').map(alias => "{word} {alias}")).join(",")
+  if words.read_thing() == :ball and words.read("on {Home.ball.spot}") { :ball } else { none }
 }
 
 // Of anything but these, there's no more to see than `look` shows.
@@ -143,15 +146,6 @@ fn read_looked_at(edit words: Words) -> Question {
   if words.is_done() { return question }
   words.skip_rest()
   :look
-}
-
-// The thing that's kept here, if it's all that he's asked for.
-fn thing_to_hand(goal: [Condition], place: Place) -> Thing? {
-  match (goal, place) {
-    ([:so(:has_ball)], :garden) => :ball
-    ([:so(:has_sausage)], :butchers) => :sausage
-    else => none
-  }
 }
 
 fn read_wait(edit words: Words, now: Int) -> Order {
@@ -235,14 +229,7 @@ fn read_gate(edit words: Words, place: Place) -> Gate {
   if words.read_gate() is some(gate) { return gate }
   words.read("gate")
   words.finish()
-  gate_at(place) else fail Puzzled { message: "There's no gate here." }
-}
-
-pub table gate_at(place: Place) -> Gate? {
-  :green or :garden => :garden
-  :alley            => :yard
-  :farm             => :paddock
-  else              => none
+  village.gate_at(place) else fail Puzzled { message: "There's no gate here." }
 }
 
 // Returns no dogs for "the dog" too.

@@ -64,3 +64,10 @@ pub table Thing | title: Str     | is_carried: Fact | aliases: Str {
   lavender      | "the lavender" | :has_lavender    | "lavender"
   ball          | "the ball"     | :has_ball        | "ball, red ball"
 }
+
+// Where a thing that he can take is kept. It lies "on" its `spot`, and `prepositions` lists what a
+// player may put before its `place` to say so.
+pub table Home | thing: Thing | place: Place | spot: Str | prepositions: Str {
+  ball         | :ball        | :garden      | "lawn"    | "in, from"
+  sausage      | :sausage     | :butchers    | "counter" | "at, in, from"
+}

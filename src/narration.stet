@@ -1,5 +1,4 @@
 // Tells the player what is happening, a step at a time.
-import ./command { gate_at }
 import ./game { Game, Turn }
 import ./memory { Memory }
 import ./names { Dog }
@@ -40,7 +39,7 @@ pub fn scene(edit page: Page, now: Situation) {
   page.say(now.place.title.upper_ascii())
   var prose: List<Text> = [scenery.description(now.place)]
   for sight in scenery.in_view(now) { prose.push(sight.text) }
-  if gate_at(now.place) is some(gate) {
+  if village.gate_at(now.place) is some(gate) {
     prose.push(
       "{capitalized(gate.title)} is {if now.is_so(gate.is_open) { "open" } else { "shut" }}."
     )

@@ -1,5 +1,4 @@
 // Says why an action can't be done.
-import ./command { gate_at }
 import ./names { Dog, Gate, Place, Thing }
 import ./narration
 import ./page { capitalized }
@@ -36,7 +35,11 @@ fn cannot_go(now: Situation, place: Place) -> Text {
 
 fn cannot_move(gate: Gate, place: Place, position: Str) -> Text {
   title = capitalized(gate.title)
-  if gate_at(place) == gate { "{title} is {position} already." } else { "{title} isn't here." }
+  if village.gate_at(place) == gate {
+    "{title} is {position} already."
+  } else {
+    "{title} isn't here."
+  }
 }
 
 table address(thing: Thing) -> Str {

@@ -1,5 +1,5 @@
 // The whole truth about the morning. Nothing here knows what the postman remembers.
-import /src/names { Place }
+import /src/names { Gate, Place }
 import /src/rule { Action, Rule }
 import /src/situation { Change, Situation }
 import ./country
@@ -34,6 +34,14 @@ pub proof fn only_the_sausage_wins() {
 // The places that are one step away, dogs and gates permitting.
 pub fn exits(from: Place) -> List<Place> {
   Place.all.filter(to => rules.any(rule => rule.place == from and rule.action == :go(to)))
+}
+
+// The gate that he can open and shut from there.
+pub table gate_at(place: Place) -> Gate? {
+  :green or :garden => :garden
+  :alley            => :yard
+  :farm             => :paddock
+  else              => none
 }
 
 fn ranked(take in_order: List<Rule>) -> List<Rule> {

@@ -1,4 +1,4 @@
-import /src/names { Dog }
+import /src/names { Dog, Home, Thing }
 import /src/situation { dawn }
 
 type End = standing(Situation) | cornered(Dog) | won | refused(Action) | too_late
@@ -155,4 +155,18 @@ test "the only way to win is to hand over the sausage at the church" {
   handovers = rules.filter(rule => rule.outcome == :won or rule.action == :deliver(:sausage))
   expect handovers.map(rule => (rule.place, rule.action, rule.when, rule.outcome))
     == [(:church, :deliver(:sausage), [:so(:has_sausage)], :won)]
+}
+
+test "`Home` and `gate_at` name just the things and gates that the rules let him reach" {
+  place = each(Place.all)
+  actions = rules.filter(rule => rule.place == place).map(rule => rule.action)
+  for thing in Thing.all {
+    expect actions.has(:pick_up(thing))
+      == Home.all.any(home => home.thing == thing and home.place == place)
+  }
+
+  for gate in Gate.all {
+    is_here = gate_at(place) == gate
+    expect actions.has(:open(gate)) == is_here and actions.has(:shut(gate)) == is_here
+  }
 }
