@@ -167,20 +167,24 @@ fn read_handling(edit words: Words, context: Context) -> Action {
   if words.read("shut, close") { return :shut(read_gate(edit words, context.place)) }
   if words.read("pat, pet, stroke") { return :pat(choose_dog(read_dogs(edit words), context)) }
   if words.read("knock, knock on door, knock at door") { return :deliver(:letter) }
-  read_giving(edit words, context)
+  action_for(read_gift(edit words), context)
 }
 
-fn read_giving(edit words: Words, context: Context) -> Action {
-  is_feeding = words.read("feed")
-  is_throwing = not is_feeding and words.read("throw")
-  if not (is_feeding or is_throwing or words.read("give, deliver, post, hand over, offer")) {
-    fail words.puzzled()
-  }
+// A gift as it was typed, which he may not be able to make. `thing` is none for a biscuit.
+data Gift { manner: Manner, thing: Thing?, recipient: Recipient? }
+
+type Manner = feeding | throwing | handing_over
+
+// `dog` has each dog that the name fits, or none for "the dog".
+type Recipient = miss_pym | dog(List<Dog>)
+
+fn read_gift(edit words: Words) -> Gift {
+  manner = read_manner(edit words) else fail words.puzzled()
 
   // Whoever it's for may come before the gift or after it. "A dog biscuit" may be for anyone.
   var recipient = read_recipient(edit words)
   thing = words.read_thing()
-  if thing is none and not words.read("biscuit, biscuits") and not is_feeding {
+  if thing is none and not words.read("biscuit, biscuits") and manner != :feeding {
     fail words.puzzled()
   }
 
@@ -188,16 +192,38 @@ fn read_giving(edit words: Words, context: Context) -> Action {
     recipient = read_recipient(edit words) else recipient
   }
 
-  if recipient == :miss_pym and thing != :letter {
+  Gift { manner, thing, recipient }
+}
+
+fn read_manner(edit words: Words) -> Manner? {
+  if words.read("feed") { return :feeding }
+  if words.read("throw") { return :throwing }
+  if words.read("give, deliver, post, hand over, offer") { :handing_over } else { none }
+}
+
+// Returns none for "him" and "her" too.
+fn read_recipient(edit words: Words) -> Recipient? {
+  if words.read("him, her") { return none }
+  if words.read("miss pym") { return :miss_pym }
+  if words.read("dog") { return :dog([]) }
+  :dog(try words.read_dogs())
+}
+
+// An action doesn't say who gets a thing, so this refuses one that would go to somebody else.
+fn action_for(gift: Gift, context: Context) -> Action {
+  if gift.recipient == :miss_pym and gift.thing != :letter {
     fail Puzzled { message: "Miss Pym accepts nothing but her letters." }
   }
 
-  named: List<Dog> = if recipient is some(:dog(dogs)) { dogs } else { [] }
-  gift = thing else return :feed(choose_dog(named, context))
+  is_for_dog = gift.recipient is some(:dog(_))
+  named: List<Dog> = if gift.recipient is some(:dog(dogs)) { dogs } else { [] }
+  thing = gift.thing else return :feed(choose_dog(named, context))
+
+  // Whatever the thing is, a dog that's named has to be here.
   if not named.is_empty() { _ = choose_dog(named, context) }
-  if gift == :ball {
+  if thing == :ball {
     // A ball that's thrown goes to whoever runs after it.
-    if not is_throwing and recipient is some(:dog(_)) {
+    if is_for_dog and gift.manner != :throwing {
       dog = choose_dog(named, context)
       if dog is not :rocket | :admiral {
         fail Puzzled { message: "{dog.title} has no use for a ball." }
@@ -207,22 +233,11 @@ fn read_giving(edit words: Words, context: Context) -> Action {
     return :throw_ball
   }
 
-  if is_throwing or (gift == :letter and (is_feeding or recipient is some(:dog(_)))) {
+  if gift.manner == :throwing or (thing == :letter and (is_for_dog or gift.manner == :feeding)) {
     fail Puzzled { message: "That would be tampering with the Royal Mail." }
   }
 
-  :deliver(gift)
-}
-
-// `dog` has each dog that the name fits, or none for "the dog".
-type Recipient = miss_pym | dog(List<Dog>)
-
-// Returns none for "him" and "her" too.
-fn read_recipient(edit words: Words) -> Recipient? {
-  if words.read("him, her") { return none }
-  if words.read("miss pym") { return :miss_pym }
-  if words.read("dog") { return :dog([]) }
-  :dog(try words.read_dogs())
+  :deliver(thing)
 }
 
 fn read_gate(edit words: Words, place: Place) -> Gate {
