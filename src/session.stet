@@ -1,4 +1,7 @@
-// One game as the player knows it: takes an order, and returns the reply.
+// One game as the player knows it: takes an order, and returns the reply. The spec functions
+// that say what each order does are in proofs/session.stet.
+part proofs/session
+
 import ./command { Command, Context, Order, Question }
 import ./excuse
 import ./game { Game }
@@ -85,78 +88,6 @@ pub fn Session.obey(edit self, order: Order) -> Page {
   page
 }
 
-// What each order does to the game.
-pub spec fn obeys(was: Session, now: Session, order: Order) -> Bool {
-  match order {
-    :ask(_) => now == was
-    :act(action) => takes_step(was, now, action)
-    :wait(minutes) => now == Session { ..was, game: waited(was.game, minutes) }
-    :skip_to(goal) => skips_to(was, now, goal)
-    :get_here(thing) => gets(was, now, thing)
-    :again => if was.last_goal is some(goal) { skips_to(was, now, goal) } else { now == was }
-    :retrace => retraces(was, now)
-  }
-}
-
-// Only winning ends the game. What "again" and "steps" refer to stays as it was.
-spec fn takes_step(was: Session, now: Session, action: Action) -> Bool {
-  (game, turn) = tried(was.game, action)
-  now == Session { ..was, game, is_won: was.is_won or turn?.end == :won }
-}
-
-// A wait runs its full length, unless the morning ends first.
-spec fn waited(game: Game, minutes: Int) -> Game {
-  if minutes <= 0 { return game }
-  next = tried(game, :wait).0
-  if next.memory.morning != game.memory.morning { next } else { waited(next, minutes - 1) }
-}
-
-// If he's there already or knows no way, asking costs nothing. Otherwise he sets off.
-spec fn skips_to(was: Session, now: Session, goal: [Condition]) -> Bool {
-  now.last_goal == goal
-    and now.is_won == was.is_won
-    and if was.game.now.fulfills(goal) or not has_route(was.game.memory, was.game.now, goal) {
-      now.game == was.game
-    } else {
-      is_shortcut(was.game, now.last_steps, now.game, goal)
-    }
-}
-
-// If he has the thing or knows a way to it, that's a request like any other. If not, he just tries.
-spec fn gets(was: Session, now: Session, thing: Thing) -> Bool {
-  goal: List<Condition> = [:so(thing.is_carried)]
-  if was.game.now.is_so(thing.is_carried) or has_route(was.game.memory, was.game.now, goal) {
-    skips_to(was, now, goal)
-  } else {
-    takes_step(was, now, :pick_up(thing))
-  }
-}
-
-// These steps begin the best route, typing them gives the same game, and they go on until they
-// teach him something or reach the goal.
-spec fn is_shortcut(was: Game, steps: [Action], now: Game, goal: [Condition]) -> Bool {
-  steps.size > 0
-    and (any route: List<Action> {
-      is_best(was.memory, was.now, goal, route) and steps.is_prefix_of(route)
-    })
-    and now == typed(was, steps)
-    and (is_familiar(was, steps, ends_in_news: true)
-      or (is_familiar(was, steps, ends_in_news: false) and now.now.fulfills(goal)))
-}
-
-// Unless he sets off, nothing changes, and what "again" asks for never does. From a fresh morning
-// he ends just as he stood before the dog.
-spec fn retraces(was: Session, now: Session) -> Bool {
-  sets_off = now != was
-  sets_off_as_he_should(was.game, sets_off)
-    and if sets_off {
-      now.last_goal == was.last_goal
-        and now.is_won == was.is_won
-        and is_retrace(was.game, now.last_steps, now.game)
-        and (was.game.now != dawn() or was.game.before_the_dog() == now.game.now)
-    }
-}
-
 fn context_at(now: Situation) -> Context {
   Context { place: now.place, minute: now.minute, dogs: scenery.dogs_in_view(now) }
 }
@@ -210,16 +141,6 @@ fn Session.skip_to(edit self, edit page: Page, goal: [Condition]) {
   journey = shortcut.follow(edit @game, route)
   @recount(edit page, journey, :request(goal))
   prove @last_steps == route[..journey.turns.size]
-}
-
-// Whatever he says about a request, he has from `Reach.best`. He only says that Rocket is about if
-// he could be seen on the green, and that he's gone if he couldn't.
-pub proof fn rocket_is_where_he_says(reach: Reach, goal: [Condition]) {
-  claim if reach.best(goal) is some(end) {
-    is_seen = scenery.can_see_dog(Situation { ..end, place: :green }, :rocket)
-    (is_seen or not goal.has(:not_so(:rocket_gone)))
-      and not (is_seen and goal.has(:so(:rocket_gone)))
-  }
 }
 
 fn Session.retrace(edit self, edit page: Page) {
