@@ -2,14 +2,14 @@
 // that say what each order does are in proofs/session.stet.
 part proofs/session
 
-import ./command { Command, Context, Order, Question }
+import ./answers
+import ./command { Command, Context, Order }
 import ./excuse
 import ./game { Game }
-import ./journal
 import ./memory { keeps_all }
 import ./names { Thing }
 import ./narration
-import ./page { Page, series }
+import ./page { Page }
 import ./planner { Reach, has_route, is_best }
 import ./refusal
 import ./rule { Action }
@@ -81,7 +81,7 @@ pub fn Session.obey(edit self, order: Order) -> Page {
       page.say("He hasn't been asked to get anywhere yet.")
     }
     :retrace => @retrace(edit page)
-    :ask(question) => @answer(edit page, question)
+    :ask(question) => answers.answer(edit page, question, @game, @last_steps)
   }
 
   if not @is_won { page.say(narration.status(@game)) }
@@ -172,48 +172,3 @@ fn Session.get_here(edit self, edit page: Page, thing: Thing) {
     @skip_to(edit page, goal)
   }
 }
-
-fn Session.answer(self, edit page: Page, question: Question) {
-  match question {
-    :look => narration.scene(edit page, @game.now)
-    :bag => {
-      things = Thing.all.filter(thing => @game.now.is_so(thing.is_carried))
-      carried = things.map(thing => "{thing.title}") + [@game.now.biscuits.with_noun("biscuit")]
-      page.say("He has {series(carried)}. The docket says:")
-      page.item(narration.docket)
-    }
-    :notes => journal.notes(edit page, @game.memory)
-    :dogs => journal.dogs(edit page, @game.memory)
-    :map => journal.map(edit page, @game.memory)
-    :steps if @last_steps.is_empty() => page.say("He hasn't taken a shortcut yet.")
-    :steps => {
-      page.say("His last shortcut was the same as typing:")
-      for run in @last_steps.chunks_by(action => action) {
-        if run[0] == :wait and run.size > 1 {
-          page.item("wait {run.size}")
-        } else {
-          for action in run { page.item(action.command()) }
-        }
-      }
-    }
-    :help => page.show(help)
-  }
-}
-
-const help = """
-  Things to do, which take time:
-    go to PLACE        open gate, shut gate     give DOG a biscuit, pat DOG
-    take THING         deliver THING            throw the ball
-    wait, wait 5, wait until 8:20               whistle (gives up this morning)
-  Shortcuts, which he splices together from things that he has done before:
-    get to the green                            get the sausage
-    get to the church by nine with the sausage  get to the street at 8:20
-    get to the lane with two biscuits and the garden gate shut
-    again (asks for the same situation)         steps (spells out the last one)
-    retrace (repeats the morning that got him cornered, all but its last step)
-  Things to ask, which take no time:
-    look, bag, map, dogs, notes (what he has learned), help, quit
-  To stop for the night:
-    save, save NAME (from then on, the game saves itself after every line)
-    To carry on another day, give that name when you start the program.
-  """

@@ -1,4 +1,5 @@
 import random
+import ./command { Question }
 import ./diary { random_goal }
 import ./memory { Memory }
 import ./names { Fact, Place }
