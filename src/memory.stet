@@ -146,7 +146,7 @@ pub fn Memory.foresee(self, now: Situation, action: Action) -> Foresight? {
       lesson.rule.rank == step.rank
         and lesson.rule.place == now.place
         and lesson.rule.action == action
-        and now.meets_all(lesson.rule.when)
+        and now.triggers(lesson.rule.when)
         and lesson.rule.outcome is :goes_on(_)
         and dogs_in_view(@sights, now).all(dog => lesson.witnesses.has(dog))
     }

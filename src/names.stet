@@ -32,6 +32,10 @@ pub table Dog | title: Str | breed: Str {
 
 // Something that is either so or not so, and that the postman can change. `so` and `not_so` can
 // each stand in a list of circumstances.
+//
+// `rocket_gone` says less than its words do. The fact is only that he has run off after the ball,
+// while a request for "Rocket gone" or "Rocket about" goes by the clock too: see
+// `Situation.is_as_requested`. Saved games have the fact under this name.
 pub table Fact      | so: Str                      | not_so: Str {
   has_letter        | "with the letter"            | "without the letter"
   has_sausage       | "with the sausage"           | "without the sausage"

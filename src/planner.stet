@@ -108,11 +108,11 @@ fn effort_of(action: Action) -> Int {
   }
 }
 
-// Returns the earliest situation that meets the goal, and of those the least tiring.
+// Returns the earliest situation that's as requested, and of those the least tiring.
 pub fn Reach.best(self, goal: [Condition]) -> Situation? {
-  claim if result is some(end) { @ways.has(end) and end.fulfills(goal) }
+  claim if result is some(end) { @ways.has(end) and end.is_as_requested(goal) }
   claim every other, way in @ways {
-    if other.fulfills(goal) {
+    if other.is_as_requested(goal) {
       result is some(end) and (end.minute, @ways[end].effort) <= (other.minute, way.effort)
     }
   }
@@ -120,11 +120,11 @@ pub fn Reach.best(self, goal: [Condition]) -> Situation? {
   var best: Situation? = none, least = (0, 0)
   for situation, way in @ways {
     invariant if best is some(end) {
-      @ways.has(end) and end.fulfills(goal) and least == (Int(end.minute), @ways[end].effort)
+      @ways.has(end) and end.is_as_requested(goal) and least == (Int(end.minute), @ways[end].effort)
     }
 
     cost = (Int(situation.minute), way.effort)
-    if situation.fulfills(goal) and (best is none or cost < least) {
+    if situation.is_as_requested(goal) and (best is none or cost < least) {
       best = situation
       least = cost
     }
@@ -137,7 +137,7 @@ pub fn Reach.route(self, goal: [Condition]) -> List<Action>? {
   // If he foresees any route to the goal, he finds one, and none is better.
   claim (result is not none) == has_route(@memory, @start, goal)
   claim if result is some(route) {
-    is_best(@memory, @start, goal, route) and route.is_empty() == @start.fulfills(goal)
+    is_best(@memory, @start, goal, route) and route.is_empty() == @start.is_as_requested(goal)
   }
 
   claim never panics
@@ -173,16 +173,16 @@ pub fn Reach.route(self, goal: [Condition]) -> List<Action>? {
 
 pub spec fn has_route(memory: Memory, start: Situation, goal: [Condition]) -> Bool {
   any route: List<Action> {
-    memory.end_of_route(start, route) is some(end) and end.fulfills(goal)
+    memory.end_of_route(start, route) is some(end) and end.is_as_requested(goal)
   }
 }
 
 // He foresees each step of it and expects it to end in the goal, and no other such route is better.
 pub spec fn is_best(memory: Memory, start: Situation, goal: [Condition], route: [Action]) -> Bool {
   memory.end_of_route(start, route) is some(end)
-    and end.fulfills(goal)
+    and end.is_as_requested(goal)
     and every other: List<Action> {
-      if memory.end_of_route(start, other) is some(other_end) and other_end.fulfills(goal) {
+      if memory.end_of_route(start, other) is some(other_end) and other_end.is_as_requested(goal) {
         drawbacks(route, end) <= drawbacks(other, other_end)
       }
     }

@@ -65,7 +65,7 @@ pub fn Rule.fits(self, now: Situation, action: Action) -> Bool {
 
   @place == now.place
     and @action == action
-    and now.meets_all(@when)
+    and now.triggers(@when)
     and (@outcome is not :goes_on(change) or now.can_afford(change))
 }
 
@@ -85,7 +85,7 @@ pub data Sight {
 }
 
 pub fn Sight.is_in_view(self, now: Situation) -> Bool {
-  @place == now.place and now.meets_all(@when)
+  @place == now.place and now.triggers(@when)
 }
 
 pub fn dogs_in_view(sights: [Sight], now: Situation) -> List<Dog> {

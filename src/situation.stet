@@ -28,8 +28,8 @@ pub fn dawn() -> Situation {
 
 pub fn Situation.is_so(self, fact: Fact) -> Bool { @facts[Int(fact)] }
 
-// One circumstance. Rules depend on these, which `meets` tests. A request for a shortcut is a list
-// of them too, which `fulfills` tests.
+// One circumstance. A rule or a sight has a list of these, which `triggers` tests. A request for a
+// shortcut is a list of them too, which `is_as_requested` tests.
 pub type Condition =
   | at(Place)
   | so(Fact)
@@ -51,13 +51,15 @@ pub fn Situation.meets(self, condition: Condition) -> Bool {
   }
 }
 
-pub fn Situation.meets_all(self, conditions: [Condition]) -> Bool {
-  conditions.all(condition => @meets(condition))
+// Whether a rule or a sight with these conditions applies. For a request, this would get Rocket
+// wrong.
+pub fn Situation.triggers(self, when: [Condition]) -> Bool {
+  when.all(condition => @meets(condition))
 }
 
 // Whether this is what a request asks for. To a rule or a sight, `rocket_gone` is only whether he
 // has run off after the ball. To a player, it's whether he's on the green, so the clock counts too.
-pub fn Situation.fulfills(self, goal: [Condition]) -> Bool {
+pub fn Situation.is_as_requested(self, goal: [Condition]) -> Bool {
   goal.all(part => match part {
     :not_so(:rocket_gone) => @meets(part) and rocket_comes <= @minute < rocket_goes_home
     :so(:rocket_gone) => @meets(part) or @minute >= rocket_goes_home

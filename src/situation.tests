@@ -25,7 +25,7 @@ test "a step may end at nine, but no later" {
 test "both ends of a span of time are in it" {
   span: List<Condition> = [:from(500), :by(502)]
   minute = each(498..505)
-  expect Situation { ..dawn(), minute }.meets_all(span) == [500, 501, 502].has(minute)
+  expect Situation { ..dawn(), minute }.triggers(span) == [500, 501, 502].has(minute)
 }
 
 fn on_green_meets(condition: Condition, biscuits: Biscuits) -> Bool {

@@ -30,11 +30,12 @@ spec fn waited(game: Game, minutes: Int) -> Game {
 spec fn skips_to(was: Session, now: Session, goal: [Condition]) -> Bool {
   now.last_goal == goal
     and now.is_won == was.is_won
-    and if was.game.now.fulfills(goal) or not has_route(was.game.memory, was.game.now, goal) {
-      now.game == was.game
-    } else {
-      is_shortcut(was.game, now.last_steps, now.game, goal)
-    }
+    and if was.game.now.is_as_requested(goal)
+        or not has_route(was.game.memory, was.game.now, goal) {
+          now.game == was.game
+        } else {
+          is_shortcut(was.game, now.last_steps, now.game, goal)
+        }
 }
 
 // If he has the thing or knows a way to it, that's a request like any other. If not, he just tries.
@@ -56,7 +57,7 @@ spec fn is_shortcut(was: Game, steps: [Action], now: Game, goal: [Condition]) ->
     })
     and now == typed(was, steps)
     and (is_familiar(was, steps, ends_in_news: true)
-      or (is_familiar(was, steps, ends_in_news: false) and now.now.fulfills(goal)))
+      or (is_familiar(was, steps, ends_in_news: false) and now.now.is_as_requested(goal)))
 }
 
 // Unless he sets off, nothing changes, and what "again" asks for never does. From a fresh morning
