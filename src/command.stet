@@ -201,7 +201,7 @@ fn read_manner(edit words: Words) -> Manner? {
   if words.read("give, deliver, post, hand over, offer") { :handing_over } else { none }
 }
 
-// Returns none for "him" and "her" too.
+// Returns none if nobody is named, or for "him" and "her".
 fn read_recipient(edit words: Words) -> Recipient? {
   if words.read("him, her") { return none }
   if words.read("miss pym") { return :miss_pym }
@@ -247,7 +247,7 @@ fn read_gate(edit words: Words, place: Place) -> Gate {
   village.gate_at(place) else fail Puzzled { message: "There's no gate here." }
 }
 
-// Returns no dogs for "the dog" too.
+// Returns each dog that the name fits, and no dogs for "the dog" or if there's no name.
 fn read_dogs(edit words: Words) -> List<Dog> {
   if words.read("dog, him, her") { [] } else { words.read_dogs() else [] }
 }

@@ -45,7 +45,7 @@ pub fn Diary.wander(edit self, steps: Int, edit rng: random.Rng) {
   for _ in 0..steps { _ = @type(random_action(@game, edit rng)) }
 }
 
-// Where this would leave him, if it's a step that NOTES.md counts as already experienced.
+// Where this would leave him, if it's a step that README.md counts as already experienced.
 pub fn Diary.expects(self, now: Situation, action: Action) -> Situation? {
   rule = try @lived.filter(rule => rule.fits(now, action)).min_by(rule => rule.rank)
   :goes_on(change) = rule.outcome else return none

@@ -1,4 +1,4 @@
-// The postman says why he can't take a shortcut, and what he could do in its place.
+// The postman says why he knows no route to what was asked for, and what he could do in its place.
 import ./memory { Memory }
 import ./names { Place }
 import ./page { series }

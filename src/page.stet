@@ -13,7 +13,7 @@ pub fn Page.of(prose: Str) -> Page {
   page
 }
 
-// Adds prose, in which only a blank line ends a paragraph.
+// Adds prose, in which only a blank line ends a paragraph. Empty prose adds nothing.
 pub fn Page.say(edit self, prose: Str) {
   if prose.is_empty() { return }
   for index, paragraph in prose.split_text("\n\n") {

@@ -43,10 +43,11 @@ pub data Rule {
   when: List<Condition> = [],
   outcome: Outcome,
 
-  // What the player reads. A plain walk has none.
+  // What the player reads. A wait or a plain walk has none.
   story: Text = "",
 
-  // How he'd put it afterwards, following "I". A plain walk has none.
+  // How he'd put it afterwards, following "I". A wait, a plain walk and a step that ends the
+  // morning have none.
   recap: Text = "",
 }
 

@@ -90,7 +90,7 @@ pub fn SaveFile.create(name: Name, session: Session) -> SaveFile {
   contents = save_format.encode(session) else fail NotCreated.failed
   path = path_of(name)
 
-  // This look is only so that a refusal leaves no lock file.
+  // This check is only so that a refusal leaves no lock file.
   if (io.exists(path) catch _ { fail NotCreated.failed }) { fail NotCreated.name_taken }
   lock = lock_game(name) catch e {
     fail if e.reason == :busy { NotCreated.name_taken } else { NotCreated.failed }

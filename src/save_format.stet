@@ -40,7 +40,8 @@ data SavedLesson { rule: RuleKey, first_morning: Int, times: Int, witnesses: Lis
 data RuleKey { place: Place, action: Action, when: List<Condition> }
 data SightKey { place: Place, dog: Dog?, when: List<Condition> }
 
-// Returns none for what `decode` would refuse, which takes a count that began in a forged file.
+// Returns none for a session that `decode` would refuse. Only a game that began as a forged file
+// can have a count that large.
 pub fn encode(session: Session) -> List<u8>? {
   // It reads back as just the same session.
   claim if result is some(file) { decode(file) == session }

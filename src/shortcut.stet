@@ -1,4 +1,5 @@
-// Takes a planned route for real, one ordinary step at a time.
+// Takes a shortcut for real, one ordinary step at a time. That's either a planned route, or a
+// morning that he retraces.
 part proofs/shortcut
 
 import ./game { Game, Turn }

@@ -1,4 +1,4 @@
-// The postman's weary account of a shortcut.
+// The postman's weary account of a shortcut, whether it was a request or a retrace.
 import ./game { Game, Turn }
 import ./narration
 import ./page { Page, series }

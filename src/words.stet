@@ -55,8 +55,8 @@ pub fn Words.attempt<T>(edit self, read: fn(edit Words) -> T?) -> T? {
   found
 }
 
-// Whether `read` would find something, without moving on. Both of these wind back, since copying
-// the words would make a long line take quadratic time.
+// Whether `read` would find something, without moving on. Like `attempt`, it winds back, since a
+// copy of the words would make a long line take quadratic time.
 pub fn Words.is_next<T>(edit self, read: fn(edit Words) -> T?) -> Bool {
   start = @at
   found = read(edit self)

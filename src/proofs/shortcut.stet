@@ -1,4 +1,4 @@
-// Lemmas for the claims on `follow`.
+// Lemmas for the claims on `follow` and `retrace`.
 part of shortcut
 
 proof fn foreseen_is_old_hat(game: Game, action: Action) {
