@@ -1,18 +1,21 @@
 // These tests run the real main on a simulated machine.
+import random
+import sim
 import server/scenarios {
   HostProcess, becomes_true, check_concurrent, main_host, power_loss, read_file, read_file_bytes,
   remove_file, run_command, set_disk_fault, start_command, write_file,
 }
-import random
-import sim
 import ./diary { random_goal }
-import ./narration
 import ./playing { obey_line, random_action }
 import ./save_format
+import ./scenes/helpers {
+  after_patting, anna_in_street, ask, at_dawn, bad_name, expect_refusal, goodnight, in_street,
+  last_words, move_bob_onto_anna, not_saved, replies, saved_as, status_in, statuses, taken, warning,
+}
 import ./session { Session }
 import ./situation { describe }
 
-fn with_game(scene: fn()) { scenarios.run(main, autostart: false, scene) }
+pub fn with_game(scene: fn()) { scenarios.run(main, autostart: false, scene) }
 
 test "each line is answered as it arrives, until the player quits" with scenarios {
   with_game(() => {
@@ -54,44 +57,13 @@ test "it takes one name at most, and explains saving" with scenarios {
   })
 }
 
-// Types a line into a running copy, and returns its reply.
-fn ask(process: HostProcess, line: Str) -> Text {
-  expect becomes_true(5s, () => process.stdout().ends_with("\n\n"))
-  start = process.stdout().size
-  process.type_text("{line}\n")
-  expect becomes_true(5s, () => process.stdout()[start..].ends_with("\n\n"))
-  process.stdout()[start..]
-}
-
-// The status line of the game that's in this file.
-fn status_in(path: Str) -> Text? {
-  narration.status((try save_format.decode(try read_file_bytes(path))).game)
-}
-
 fn file_names() -> List<Text> { main_host().edit_disk(disk => disk.files.keys().sorted()) }
-
-const at_dawn = "[Morning 1, 8:00, the post office, 3 biscuits]"
-const in_street = "[Morning 1, 8:02, the High Street, 3 biscuits]"
-const after_patting = "[Morning 1, 8:03, the High Street, 3 biscuits]"
-const not_saved = "(That couldn't be saved.)\n"
-const goodnight = "Norris goes back to bed. It will still be Tuesday.\n\n"
-
-const bad_name = """
-  A name is one word of up to 20 letters, digits or hyphens, and starts with a
-  letter.
-  """
-
-fn saved_as(name: Str) -> Text { "Saved as \"{name}\", and it will save itself from now on." }
 
 fn unchanged(name: Str) -> Text {
   "{not_saved}Nothing has changed. Type \"save {name}\" to try again.\n"
 }
 
 const still_anna = "This game is still called \"anna\".\n"
-
-fn taken(name: Str) -> Text {
-  "There's already a game called \"{name}\". Try another name."
-}
 
 test "no file is touched until the game is saved, and then each line is" with scenarios {
   with_game(() => {
@@ -204,13 +176,6 @@ test "a game whose file has been removed is saved again" with scenarios {
 
 const title = "ELEVEN DOGS, ONE MORNING\n\n"
 
-// What a run prints after its opening.
-fn replies(arguments: Str, lines: [Text]) -> Text {
-  result = run_command(arguments, input: lines.map(line => "{line}\n").join(""))
-  expect result.exit_code == 0 and result.stderr == ""
-  result.stdout.cut_text("]\n\n").1 else panic("it has no status line")
-}
-
 test "carrying on begins with the title, a waking and a look" with scenarios {
   with_game(() => {
     look = replies("", ["street", "save anna", "look"]).cut_text("program.\n{in_street}\n\n").1
@@ -254,13 +219,6 @@ test "a morning that's played over several nights can be retraced on another" wi
   })
 }
 
-fn expect_refusal(arguments: Str, words: Str) {
-  files = main_host().edit_disk(disk => copy disk.files)
-  result = run_command(arguments, input: "street\n")
-  expect result.exit_code == 2 and result.stdout == "" and result.stderr.contains(words)
-  expect main_host().edit_disk(disk => disk.files == files)
-}
-
 test "it won't start with a bad name, or a game that's missing or can't be read" with scenarios {
   with_game(() => {
     _ = replies("", ["save anna"])
@@ -287,8 +245,6 @@ test "it won't start with a file that's damaged, or isn't a saved game" with sce
     expect_refusal("bob", "damaged")
   })
 }
-
-const warning = "This game isn't saved. Type \"save\", or \"quit\" again to lose it.\n"
 
 test "quitting with a step unsaved has to be said twice running" with scenarios {
   with_game(() => {
@@ -415,17 +371,6 @@ test "whichever change to the disk fails, he's told just when the file is as it 
   })
 }
 
-// The status lines that were printed, each with whether its reply said that it couldn't be saved.
-fn statuses(output: Str) -> List<(Text, Bool)> {
-  var found = List<(Text, Bool)>(), is_told = false
-  for line in output.lines() {
-    if line == not_saved.trim() { is_told = true }
-    if line.starts_with("[Morning") { found.push((line, replace(edit is_told, false))) }
-  }
-
-  found
-}
-
 test "however it's stopped, the game opens with each step that was shown as saved" with scenarios {
   set_time_limit(120s)
   with_game(() => {
@@ -459,30 +404,6 @@ test "what a game opens with outlasts a power cut, even if its saver was killed"
     power_loss()
     expect shown.exit_code == 0 and run_command("anna") == shown
   })
-}
-
-// Starts the game "anna", in which he has taken one step.
-fn anna_in_street() -> HostProcess {
-  game = start_command("")
-  for line in ["street", "save anna"] { _ = ask(game, line) }
-  game
-}
-
-// Moves another game onto anna.save, and returns its bytes.
-fn move_bob_onto_anna() -> List<u8> {
-  _ = replies("", ["wait 7", "save bob"])
-  bobs = read_file_bytes("bob.save") else panic("it wasn't saved")
-  remove_file("bob.save")
-  write_file("anna.save", bobs)
-  bobs
-}
-
-// Ends the input, and returns what's printed after that.
-fn last_words(process: HostProcess) -> Text {
-  start = process.stdout().size
-  process.close_input()
-  expect process.wait_for_exit(5s) == 0 and process.stderr() == ""
-  process.stdout()[start..]
 }
 
 test "a game that's moved onto this one's file is left alone, and another name works"
