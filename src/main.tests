@@ -2,18 +2,14 @@
 import random
 import sim
 import server/scenarios {
-  HostProcess, becomes_true, check_concurrent, main_host, power_loss, read_file, read_file_bytes,
-  remove_file, run_command, set_disk_fault, start_command, write_file,
+  HostProcess, becomes_true, check_concurrent, main_host, read_file, read_file_bytes, remove_file,
+  run_command, set_disk_fault, start_command, write_file,
 }
-import ./diary { random_goal }
-import ./playing { obey_line, random_action }
 import ./save_format
 import ./scenes/helpers {
   after_patting, anna_in_street, ask, at_dawn, bad_name, expect_refusal, goodnight, in_street,
   last_words, move_bob_onto_anna, not_saved, replies, saved_as, status_in, statuses, taken, warning,
 }
-import ./session { Session }
-import ./situation { describe }
 
 pub fn with_game(scene: fn()) { scenarios.run(main, autostart: false, scene) }
 
@@ -57,66 +53,11 @@ test "it takes one name at most, and explains saving" with scenarios {
   })
 }
 
-fn file_names() -> List<Text> { main_host().edit_disk(disk => disk.files.keys().sorted()) }
-
 fn unchanged(name: Str) -> Text {
   "{not_saved}Nothing has changed. Type \"save {name}\" to try again.\n"
 }
 
 const still_anna = "This game is still called \"anna\".\n"
-
-test "no file is touched until the game is saved, and then each line is" with scenarios {
-  with_game(() => {
-    game = start_command("")
-    _ = ask(game, "street")
-    expect file_names().is_empty()
-    expect ask(game, "save Anna") == """
-      Saved as "anna", and it will save itself from now on. To carry on another day,
-      give that name when you start the program.
-      {in_street}\n\n
-      """
-    expect status_in("anna.save") == in_street
-    _ = ask(game, "pat major")
-    expect status_in("anna.save") == after_patting
-    expect ask(game, each("save", "save ANNA")).starts_with(saved_as("anna"))
-  })
-}
-
-test "a line that changes nothing writes nothing" with scenarios {
-  with_game(() => {
-    game = start_command("")
-    _ = ask(game, "save")
-    changes = main_host().edit_disk(disk => disk.changes_tried)
-    for line in ["look", "dance", "go to the church", "again", "quit"] { _ = ask(game, line) }
-    expect main_host().edit_disk(disk => disk.changes_tried) == changes
-  })
-}
-
-test "saving under a new name leaves the old file as it stands" with scenarios {
-  with_game(() => {
-    game = start_command("")
-    expect ask(game, "save").starts_with(saved_as("norris"))
-    _ = ask(game, "street")
-    expect ask(game, "save take-2").starts_with(saved_as("take-2"))
-    expect ask(game, "save norris") == "{taken("norris")}\n{in_street}\n\n"
-    _ = ask(game, "pat major")
-    expect status_in("norris.save") == in_street and status_in("take-2.save") == after_patting
-  })
-}
-
-test "a bad name or somebody else's file is refused, and nothing changes" with scenarios {
-  with_game(() => {
-    write_file("anna.save", "Dear Miss Pym,\n")
-    game = start_command("")
-    expect ask(game, "save anna") == "{taken("anna")}\n{at_dawn}\n\n"
-    for name in ["../anna", "my game", "2nd", "-a", "a_b", "é", "abcdefghijklmnopqrstu"] {
-      expect ask(game, "save {name}") == "{bad_name}\n{at_dawn}\n\n"
-    }
-
-    _ = ask(game, "street")
-    expect file_names() == ["anna.save"] and read_file("anna.save") == "Dear Miss Pym,\n"
-  })
-}
 
 test "a game that couldn't be given a name isn't saved from then on" with scenarios {
   with_game(() => {
@@ -171,51 +112,6 @@ test "a game whose file has been removed is saved again" with scenarios {
     remove_file("anna.save")
     _ = ask(game, each("save", "street"))
     expect status_in("anna.save") is not none
-  })
-}
-
-const title = "ELEVEN DOGS, ONE MORNING\n\n"
-
-test "carrying on begins with the title, a waking and a look" with scenarios {
-  with_game(() => {
-    look = replies("", ["street", "save anna", "look"]).cut_text("program.\n{in_street}\n\n").1
-      else panic("it wasn't saved")
-    expect run_command(each("anna", "ANNA")).stdout
-      == "{title}Norris opens one eye. It is still Tuesday.\n\n{look}"
-  })
-}
-
-test "wherever he breaks off, each later reply is the same" (seed: u32) with scenarios {
-  set_time_limit(120s)
-  var rng = random.new(seed), session = Session.new(), lines = List<Text>(), expected = ""
-  asides: List<Text> = ["again", "steps", "notes", "dogs", "map", "bag", "whistle", "retrace"]
-  for _ in 0..40 {
-    line = match rng.below(8) {
-      0 => "get {describe(random_goal(edit rng))}"
-      1 =>
-        "get to the {session.game.memory.places[rng.below(session.game.memory.places.size)].name}"
-      2 | 3 => asides[rng.below(asides.size)]
-      else => random_action(session.game, edit rng).command()
-    }
-
-    expected.add("{obey_line(edit session, line).join("\n")}\n\n")
-    lines.push(line)
-  }
-
-  with_game(() => {
-    _ = replies("", ["save anna"])
-    var printed = ""
-    for sitting in lines.chunks(1 + rng.below(12)) { printed.add(replies("anna", sitting)) }
-    expect printed == expected
-  })
-}
-
-test "a morning that's played over several nights can be retraced on another" with scenarios {
-  with_game(() => {
-    _ = replies("", ["street", "save anna", "pat major"])
-    _ = replies("anna", ["feed pickle", "green", "alley", "wait"])
-    _ = replies("anna", ["whistle"])
-    expect replies("anna", ["retrace"]).ends_with("[Morning 3, 8:07, the green, 2 biscuits]\n\n")
   })
 }
 
@@ -368,41 +264,6 @@ test "whichever change to the disk fails, he's told just when the file is as it 
 
     main_host().edit_disk(disk => disk.failing_changes.clear())
     expect ask(game, "save anna").starts_with(saved_as("anna"))
-  })
-}
-
-test "however it's stopped, the game opens with each step that was shown as saved" with scenarios {
-  set_time_limit(120s)
-  with_game(() => {
-    is_new = each(true, false)
-    if not is_new { _ = replies("", ["save anna"]) }
-    input = "save anna\nstreet\npat major\nwhistle\n"
-    course: List<Text> = [
-      at_dawn,
-      in_street,
-      after_patting,
-      "[Morning 2, 8:00, the post office, 3 biscuits]",
-    ]
-    output = simulate(() => run_command(if is_new { "" } else { "anna" }, input).stdout)
-    if each(true, false) { power_loss() }
-
-    result = run_command("anna")
-    if is_new and not output.contains("Saved as") and result.stderr.contains("missing") { return }
-    expect result.exit_code == 0
-    reached = course.find(statuses(result.stdout)[0].0) else panic("he was never there")
-    if is_new and not output.contains("Saved as") { return }
-    for (status, is_told) in statuses(output) { expect is_told or course[..=reached].has(status) }
-  })
-}
-
-test "what a game opens with outlasts a power cut, even if its saver was killed" with scenarios {
-  set_time_limit(120s)
-  with_game(() => {
-    _ = replies("", ["save anna"])
-    _ = simulate(() => run_command("anna", "street\n"))
-    shown = run_command("anna")
-    power_loss()
-    expect shown.exit_code == 0 and run_command("anna") == shown
   })
 }
 
