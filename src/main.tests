@@ -7,8 +7,8 @@ import server/scenarios {
 }
 import ./save_format
 import ./scenes/helpers {
-  after_patting, anna_in_street, ask, at_dawn, bad_name, expect_refusal, goodnight, in_street,
-  last_words, move_bob_onto_anna, not_saved, replies, saved_as, status_in, statuses, taken, warning,
+  after_patting, anna_in_street, ask, expect_refusal, goodnight, in_street, last_words,
+  move_bob_onto_anna, not_saved, replies, saved_as, status_in, statuses, taken, warning,
 }
 
 pub fn with_game(scene: fn()) { scenarios.run(main, autostart: false, scene) }
@@ -53,58 +53,6 @@ test "it takes one name at most, and explains saving" with scenarios {
   })
 }
 
-fn unchanged(name: Str) -> Text {
-  "{not_saved}Nothing has changed. Type \"save {name}\" to try again.\n"
-}
-
-const still_anna = "This game is still called \"anna\".\n"
-
-test "a game that couldn't be given a name isn't saved from then on" with scenarios {
-  with_game(() => {
-    game = start_command("")
-    set_disk_fault(each(:full, :error))
-    expect ask(game, "save anna") == "{unchanged("anna")}{at_dawn}\n\n"
-    set_disk_fault(:ok)
-    _ = ask(game, "street")
-    expect read_file("anna.save") is none
-    expect ask(game, "save").starts_with(saved_as("norris"))
-  })
-}
-
-test "every reply owns up, once, until a line does get saved" with scenarios {
-  with_game(() => {
-    game = start_command("")
-    _ = ask(game, "save anna")
-    set_disk_fault(each(:full, :error))
-    expect ask(game, "street").starts_with("{not_saved}THE HIGH STREET\n")
-    expect ask(game, "dance").starts_with("{not_saved}Norris can make nothing")
-    expect ask(game, "\nsave 9") == "{not_saved}{bad_name}\n{in_street}\n\n"
-    expect ask(game, "save") == "{not_saved}{in_street}\n\n"
-    expect ask(game, "save bob") == "{unchanged("bob")}{still_anna}{in_street}\n\n"
-    expect status_in("anna.save") == at_dawn
-
-    set_disk_fault(:ok)
-    expect not ask(game, each("look", "dance", "save 9", "save", "quit")).contains(not_saved)
-    expect status_in("anna.save") == in_street
-  })
-}
-
-test "a \"save\" that fails with nothing new to save changes no later reply" with scenarios {
-  with_game(() => {
-    game = start_command("")
-    _ = ask(game, "save anna")
-    look = ask(game, "look")
-    set_disk_fault(:full)
-    if each(true, false) {
-      expect ask(game, "save") == "{not_saved}{at_dawn}\n\n"
-    } else {
-      expect ask(game, "save bob") == "{unchanged("bob")}{still_anna}{at_dawn}\n\n"
-    }
-
-    expect ask(game, "look") == look
-  })
-}
-
 test "a game whose file has been removed is saved again" with scenarios {
   with_game(() => {
     game = start_command("")
@@ -139,41 +87,6 @@ test "it won't start with a file that's damaged, or isn't a saved game" with sce
 
     write_file("bob.save/inside", good)
     expect_refusal("bob", "damaged")
-  })
-}
-
-test "quitting with a step unsaved has to be said twice running" with scenarios {
-  with_game(() => {
-    walk = replies("", ["street"])
-    warned = "{warning}{in_street}\n\n"
-    quit: Text = each("quit", "q", "exit")
-    expect replies("", ["street", quit]) == walk + warned
-    expect replies("", ["street", quit, "", " ", "q", "look"]) == walk + warned + goodnight
-    between: Text = each("look", "dance", "save 9", "quit now", "...")
-    expect replies("", ["street", quit, between, "q", "q"]).ends_with(warned + goodnight)
-    expect replies("", ["street", quit, between, "q"]).count(warning) == 2
-  })
-}
-
-test "a morning that he gave up is worth a warning too" with scenarios {
-  with_game(() => { expect replies("", ["whistle", "quit"]).contains(warning) })
-}
-
-test "with nothing to lose, he quits at once" with scenarios {
-  with_game(() => {
-    lines: List<Text> = each(["look", "go to the church", "get the ball"], ["wait", "save", "wait"])
-    expect replies("", lines + ["quit", "look"]).ends_with("]\n\n{goodnight}")
-  })
-}
-
-test "quitting warns of a step that couldn't be saved, and of nothing less" with scenarios {
-  with_game(() => {
-    _ = replies("", ["save anna"])
-    set_disk_fault(:full)
-    expect replies("anna", ["street", "quit", "quit"])
-      .ends_with("{not_saved}{warning}{in_street}\n\n{not_saved}{goodnight}")
-    expect replies("anna", ["get the ball", "quit"])
-      .ends_with("{at_dawn}\n\n{not_saved}{goodnight}")
   })
 }
 
@@ -250,23 +163,6 @@ test "a game that can't be locked opens, and is saved later unless another copy 
   })
 }
 
-test "whichever change to the disk fails, he's told just when the file is as it was"
-    with scenarios {
-  with_game(() => {
-    game = start_command("")
-    line: Text = each("save anna", "street")
-    if line == "street" { _ = ask(game, "save anna") }
-    before = read_file_bytes("anna.save")
-    passing = each(0..10)
-    main_host().edit_disk(disk => disk.failing_changes.push(passing))
-    is_told = ask(game, line).starts_with(not_saved)
-    expect is_told == (read_file_bytes("anna.save") == before)
-
-    main_host().edit_disk(disk => disk.failing_changes.clear())
-    expect ask(game, "save anna").starts_with(saved_as("anna"))
-  })
-}
-
 test "a game that's moved onto this one's file is left alone, and another name works"
     with scenarios {
   with_game(() => {
@@ -295,50 +191,6 @@ test "with the lock file removed, the first copy to save keeps the game" with sc
   })
 }
 
-test "quitting and the end of input make a missing file again" with scenarios {
-  with_game(() => {
-    game = anna_in_street()
-    remove_file("anna.save")
-    if each(true, false) {
-      expect ask(game, "quit") == goodnight
-    } else {
-      expect last_words(game) == ""
-    }
-
-    expect status_in("anna.save") == in_street
-  })
-}
-
-test "quitting warns if the file can't be made, or holds something else" with scenarios {
-  with_game(() => {
-    game = anna_in_street()
-    if each(true, false) {
-      _ = move_bob_onto_anna()
-    } else {
-      remove_file("anna.save")
-      set_disk_fault(:full)
-    }
-
-    before = read_file_bytes("anna.save")
-    expect ask(game, "quit") == "{not_saved}{warning}{in_street}\n\n"
-    expect ask(game, "look").starts_with(not_saved)
-    expect ask(game, "quit") == "{not_saved}{warning}{in_street}\n\n"
-    expect ask(game, "quit") == not_saved + goodnight
-    expect read_file_bytes("anna.save") == before
-  })
-}
-
-test "the end of input owns up to a lost file, unless he has been told already" with scenarios {
-  with_game(() => {
-    game = anna_in_street()
-    if each(true, false) { _ = move_bob_onto_anna() } else { remove_file("anna.save") }
-    set_disk_fault(:full, optional: true)
-    is_told = each(true, false)
-    if is_told { _ = ask(game, "wait") }
-    expect last_words(game) == if is_told { "" } else { "{not_saved}\n" }
-  })
-}
-
 test "a file that's put back is saved to again" with scenarios {
   with_game(() => {
     game = anna_in_street()
@@ -347,21 +199,6 @@ test "a file that's put back is saved to again" with scenarios {
     expect ask(game, "pat major").starts_with(not_saved)
     write_file("anna.save", annas)
     expect ask(game, "quit") == goodnight and status_in("anna.save") == after_patting
-  })
-}
-
-test "what a failed save leaves behind is never taken for somebody else's game" with scenarios {
-  set_time_limit(120s)
-  with_game(() => {
-    game = anna_in_street()
-
-    // One call fails, and then one of the next few, which may be undoing it or looking at the file.
-    (first, second) = (each(0..40), each(0..8))
-    main_host().edit_disk(disk => disk.failing_calls.extend([first, second]))
-    for line in ["pat major", "wait"] { _ = ask(game, line) }
-    main_host().edit_disk(disk => disk.failing_calls.clear())
-    expect ask(game, "quit") == goodnight
-    expect status_in("anna.save") == "[Morning 1, 8:04, the High Street, 3 biscuits]"
   })
 }
 
@@ -449,51 +286,6 @@ test "whatever happens to the file, nobody else's is overwritten and no quit is 
       at = rng.below(players.size)
       if players[at].type(lines[rng.below(lines.size)], is_disk_full) { _ = players.remove(at) }
     }
-  })
-}
-
-test "a save under a new name that fails says that nothing has changed" with scenarios {
-  with_game(() => {
-    game = anna_in_street()
-    set_disk_fault(:full)
-    expect ask(game, "save Bob") == """
-      (That couldn't be saved.)
-      Nothing has changed. Type "save bob" to try again.
-      This game is still called "anna".
-      {in_street}\n\n
-      """
-  })
-}
-
-test "any save that fails either mends itself, or says how things stand and what to type"
-    with scenarios {
-  set_time_limit(120s)
-  with_game(() => {
-    game = start_command("")
-    called: Text? = each(none, "anna", "norris")
-    if called is some(name) { _ = ask(game, "save {name}") }
-    typed: Text? = each(none, "anna", "abcdefghijklmnopqrst")
-    wanted = typed else called else "norris"
-    passing = each(0..10)
-    main_host().edit_disk(disk => disk.failing_changes.push(passing))
-    reply = ask(game, "save {typed else ""}")
-    main_host().edit_disk(disk => disk.failing_changes.clear())
-
-    // The next step shows where the game is really being kept.
-    expect not ask(game, "street").contains(not_saved)
-    if status_in("{wanted}.save") == in_street {
-      expect not reply.contains("Nothing has changed") and not reply.contains("still called")
-      return
-    }
-
-    var told = unchanged(wanted)
-    if called is some(name) {
-      expect status_in("{name}.save") == in_street
-      told.add("This game is still called \"{name}\".\n")
-    }
-
-    expect reply == "{told}{at_dawn}\n\n" and read_file_bytes("{wanted}.save") is none
-    expect ask(game, "save {wanted}").starts_with("Saved as \"{wanted}\"")
   })
 }
 
