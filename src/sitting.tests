@@ -1,4 +1,4 @@
-// What a sitting makes of lines that aren't orders.
+// What a sitting makes of lines that aren't orders. Its saving and quitting are tested in scenes/.
 import system { FakeDisk }
 import ./playing { type_into }
 
