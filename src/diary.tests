@@ -2,10 +2,10 @@
 // for other modules' tests, so it never reads `game.memory`.
 import random
 import ./game { Game }
-import ./names { Dog, Fact, Place }
+import ./names { Dog }
 import ./playing { random_action }
 import ./rule { Action, Rule, Sight }
-import ./situation { Condition, Situation, eight }
+import ./situation { Condition, Situation }
 import ./village/scenery
 import ./village/village
 
@@ -77,15 +77,4 @@ pub fn is_as_asked(now: Situation, goal: [Condition]) -> Bool {
   }
 
   true
-}
-
-pub fn random_goal(edit rng: random.Rng) -> List<Condition> {
-  var goal: List<Condition> = [:at(Place.all[rng.below(Place.all.size)])]
-  if rng.below(2) == 0 { goal.push(:so(Fact.all[rng.below(Fact.all.size)])) }
-  if rng.below(3) == 0 { goal.push(:from(eight + rng.below(60))) }
-  if rng.below(6) == 0 {
-    goal.push_unique(if rng.below(2) == 0 { :so(:rocket_gone) } else { :not_so(:rocket_gone) })
-  }
-
-  goal
 }

@@ -1,6 +1,7 @@
 import random
-import ./diary { Diary, is_as_asked, random_goal }
+import ./diary { Diary, is_as_asked }
 import ./names { Fact }
+import ./playing { random_goal }
 import ./situation { eight }
 
 test "he says that he has never tried a step only if his diary agrees" (seed: u32) {

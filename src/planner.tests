@@ -1,6 +1,6 @@
 import random
-import ./diary { Diary, is_as_asked, random_goal }
-import ./playing { game_after, to_church, to_green, waits }
+import ./diary { Diary, is_as_asked }
+import ./playing { game_after, random_goal, to_church, to_green, waits }
 import ./rule { Outcome, Rule }
 import ./situation { Change, Minutes, dawn }
 

@@ -1,8 +1,10 @@
 // Helpers that play the game for other modules' tests.
 import random
 import ./game { Game }
+import ./names { Fact, Place }
 import ./rule { Action }
 import ./session { Session }
+import ./situation { Condition, eight }
 import ./village/village
 
 pub const to_green: List<Action> = [:go(:street), :feed(:pickle), :go(:green)]
@@ -10,6 +12,9 @@ pub const to_green: List<Action> = [:go(:street), :feed(:pickle), :go(:green)]
 // From the green.
 pub const to_church: List<Action> =
   [:go(:lane), :go(:bridge), :feed(:salt), :pat(:pepper)] + [:go(:churchyard), :go(:church)]
+
+// From the butcher's.
+pub const pen_tiny: List<Action> = [:go(:alley), :open(:yard), :feed(:tiny), :shut(:yard)]
 
 pub fn waits(count: Int) -> List<Action> { List.filled(count, Action.wait) }
 
@@ -36,6 +41,17 @@ pub fn random_action(game: Game, edit rng: random.Rng) -> Action {
       return action
     }
   }
+}
+
+pub fn random_goal(edit rng: random.Rng) -> List<Condition> {
+  var goal: List<Condition> = [:at(Place.all[rng.below(Place.all.size)])]
+  if rng.below(2) == 0 { goal.push(:so(Fact.all[rng.below(Fact.all.size)])) }
+  if rng.below(3) == 0 { goal.push(:from(eight + rng.below(60))) }
+  if rng.below(6) == 0 {
+    goal.push_unique(if rng.below(2) == 0 { :so(:rocket_gone) } else { :not_so(:rocket_gone) })
+  }
+
+  goal
 }
 
 // Returns the lines of the reply. It fails if the line isn't understood.

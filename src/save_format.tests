@@ -1,8 +1,7 @@
 import codec
 import random
-import ./diary { random_goal }
 import ./names { Fact }
-import ./playing { random_action, type_into }
+import ./playing { random_action, random_goal, type_into }
 import ./situation { clock, describe, eight }
 
 fn sample() -> Session {

@@ -1,14 +1,14 @@
 import random
-import ./diary { Diary, is_as_asked, random_goal }
+import ./diary { Diary, is_as_asked }
 import ./planner { Reach }
-import ./playing { game_after, play, random_action, to_church, to_green, waits }
+import ./playing {
+  game_after, pen_tiny, play, random_action, random_goal, to_church, to_green, waits,
+}
 import ./situation { Condition, dawn, eight }
 
 fn ask(edit game: Game, goal: [Condition]) -> Journey? {
   follow(edit game, try Reach(game.memory, game.now).route(goal))
 }
-
-const pen_tiny: List<Action> = [:go(:alley), :open(:yard), :feed(:tiny), :shut(:yard)]
 
 test "two mornings that each went well can be spliced into a surprise" {
   to_shop = [Action.go(:street)] + waits(18) + [:go(:butchers)]

@@ -1,7 +1,6 @@
 // Requests that he can set off on: how they are told, where they halt, and what "steps" lists.
 import random
-import /src/diary { random_goal }
-import /src/playing { obey_line, random_action, type_into }
+import /src/playing { obey_line, random_action, random_goal, type_into }
 import /src/session { Session }
 import /src/situation { dawn, describe }
 import ./walks { to_church, to_green }

@@ -1,8 +1,7 @@
 // "Retrace": where it takes him, when he won't set off, and how a halt is told.
 import random
-import /src/diary { random_goal }
 import /src/narration
-import /src/playing { random_action, type_into }
+import /src/playing { random_action, random_goal, type_into }
 import /src/session { Session }
 import /src/situation { describe }
 import /src/trail

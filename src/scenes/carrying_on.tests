@@ -1,9 +1,8 @@
 // Carrying on with a saved game, however the program was stopped.
 import random
 import server/scenarios { power_loss, run_command }
-import /src/diary { random_goal }
 import /src/main { with_game }
-import /src/playing { obey_line, random_action }
+import /src/playing { obey_line, random_action, random_goal }
 import /src/session { Session }
 import /src/situation { describe }
 import ./helpers { after_patting, at_dawn, in_street, replies, statuses }

@@ -1,4 +1,5 @@
 import /src/names { Dog, Home, Thing }
+import /src/playing { pen_tiny, to_green, waits }
 import /src/situation { dawn }
 
 type End = standing(Situation) | cornered(Dog) | won | refused(Action) | too_late
@@ -18,11 +19,7 @@ fn end_of(actions: [Action]) -> End {
   :standing(now)
 }
 
-fn waits(count: Int) -> List<Action> { List.filled(count, Action.wait) }
-
 fn at_butchers() -> List<Action> { [Action.go(:street)] + waits(18) + [Action.go(:butchers)] }
-
-const pen_tiny: List<Action> = [:go(:alley), :open(:yard), :feed(:tiny), :shut(:yard)]
 
 test "Pickle lets him by for a biscuit, and only takes one" {
   expect end_of([:go(:street), :go(:green)]) == :cornered(:pickle)
@@ -61,7 +58,6 @@ test "Bishop wakes for a sausage" {
     == :cornered(:bishop)
 }
 
-const to_green: List<Action> = [:go(:street), :feed(:pickle), :go(:green)]
 const over_bridge: List<Action> = [:go(:bridge), :feed(:salt), :pat(:pepper), :go(:churchyard)]
 
 // Ends on the green at 8:33, with the sausage, the lavender and the ball.
