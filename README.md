@@ -77,6 +77,15 @@ unreadable, damaged or in use by another running copy. A game that has been won 
 ending. The empty, hidden file .anna.save.lock is how copies keep out of each other's way. It needn't
 be copied with the game, and can be removed when nothing is running.
 
+## Known limits
+
+- A line with no real words in it, such as `?`, `...` or `please`, gets no reply.
+- `retrace my steps` and `get the ball from the lawn` aren't understood, and `save, quit` saves a
+  game called "quit".
+- When `retrace` gets "Not from here", the reply doesn't say which step is the trouble.
+- If the lock file can't be opened, the game opens even while it's in use. Until that file can be
+  opened, the game only saves under a new name, and nothing says why.
+
 ## What's proved
 
 The proofs cover what a command does, once the line has been read. They reach up to `Sitting.reply`,
