@@ -128,9 +128,10 @@ and what came of it. He *foresees* a step when a lesson tells him that it will w
   it took him to, the sights in view afterwards and any dog that cornered him. It adds no others,
   and he never forgets any of those.
 - If several lessons fit a step, he goes by the one whose rule comes first in the village's list.
-- He foresees the step just when that lesson is of a step that worked, it would end by nine, and each
-  dog that he expects there has seen him do it. He expects it to work just as it did then. A step
-  that only went wrong by running past nine counts as one that worked. He never foresees the win.
+- He foresees the step just when that lesson is of a step that worked, it would end by nine, and
+  each dog that he expects there has seen him do it. He expects it to work just as it did then. A
+  step that only went wrong by running past nine counts as one that worked. He never foresees the
+  win.
 
 **Every shortcut**
 
